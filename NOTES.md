@@ -1,0 +1,23 @@
+# Notes
+
+## Open questions about the spec
+- **Does a chain run overnight?** We assume not. Each day is a chain of its own, which may start
+  anywhere. Within a day it holds across every gap, breaks included.
+- **Is a short gap work?** We assume so, as the safer reading. Work is timed by the clock, from the
+  first pickup after a break to the last drop-off before the next.
+- **Is the weekly cap a time or a number of lessons?** We assume a time.
+- **How soon can a learner be somewhere else?** The spec gives no travel times, but a drop-off at
+  10:00 and a pickup across town at 10:01 is two places at once in practice. So the file can set a
+  `travel` time, which is 15 minutes if it doesn't.
+- **Do instructors share cars?** We assume not. The file says which kind of car each one has in
+  which hours, and one who has both kinds at once changes between them in no time.
+
+## Rules that must always hold
+1. Where one learner gets out is where that instructor's next learner of the day gets in.
+2. No instructor and no learner is booked in two places at once.
+3. A lesson is what was asked for: the right transmission, length, times and places, with an
+   instructor who is working then, and it's booked only once.
+4. No learner gets more than their weekly cap.
+5. No instructor works too long without a break, and a gap that's too short isn't one.
+6. Every lesson is either booked or reported with a true reason, and none is left out that could
+   be added to the schedule as it's printed.
