@@ -1,0 +1,99 @@
+// The outline of a week's file: blocks of lines, where each line is a keyword and a value.
+import unicode
+
+// Something wrong with the file, in words for the manager.
+pub data Mistake { line: Int, message: Text }
+
+pub table Kind | keywords: Str {
+  school       | "break travel"
+  instructor   | "manual automatic break"
+  learner      | "cap"
+  lesson       | "length car times pickup dropoff"
+}
+
+pub data Field { line: Int, keyword: Text, value: Text }
+
+// `name` is the rest of the block's first line.
+pub data Block { line: Int, kind: Kind, name: Text, fields: List<Field> = [] }
+
+pub fn split(contents: [u8]) -> List<Block> {
+  var blocks = List<Block>(), line = 0
+  for bytes in (contents.strip_prefix("\u{feff}") else contents).split('\n') {
+    line += 1
+    text = unicode.trim(bytes.utf8() else fail Mistake { line, message: "this isn't UTF-8 text" })
+    if text.is_empty() or text.starts_with("#") { continue }
+
+    words = text.words().list()
+    field = Field { line, keyword: words[0].lower_ascii(), value: words[1..].join(" ") }
+    if Kind.from_name(field.keyword) is some(kind) {
+      blocks.push(open_block(kind, field))
+    } else {
+      edit block = blocks.last() else fail field.mistake(
+        "expected school, instructor, learner or lesson, but found \"{field.keyword}\""
+      )
+      block.add(field)
+    }
+  }
+
+  blocks
+}
+
+fn open_block(kind: Kind, heading: Field) -> Block {
+  if kind != :school and heading.value.is_empty() {
+    fail heading.mistake("\"{kind.name}\" needs a person's name after it")
+  }
+
+  Block { line: heading.line, kind, name: heading.value }
+}
+
+fn Block.add(edit self, take field: Field) {
+  if not @kind.keywords.words().has(field.keyword) {
+    known = @kind.keywords.replace(" ", ", ")
+    fail field.mistake("\"{field.keyword}\" isn't one of the {@kind.name}'s lines ({known})")
+  }
+
+  @fields.push(field)
+}
+
+pub fn Field.mistake(self, take message: Text) -> Mistake { Mistake { line: @line, message } }
+
+pub fn Block.mistake(self, take message: Text) -> Mistake { Mistake { line: @line, message } }
+
+// Returns the line with this keyword, which can't be given twice.
+pub fn Block.optional(self, keyword: Str) -> Field? {
+  found = @fields.filter(field => field.keyword == keyword)
+  if found.get(1) is some(second) {
+    fail second.mistake("\"{keyword}\" was already given on line {found[0].line}")
+  }
+
+  found.first()
+}
+
+pub fn Block.required(self, keyword: Str) -> Field {
+  @optional(keyword) else fail @missing(keyword)
+}
+
+// Returns a Field for each of the items, between commas, on all the lines with this keyword.
+pub fn Block.items(self, keyword: Str) -> List<Field> {
+  var items = List<Field>()
+  for field in @fields {
+    if field.keyword != keyword { continue }
+    for part in field.value.split(',') {
+      value = unicode.trim(part)
+      if value.is_empty() { fail field.mistake("\"{keyword}\" has an empty item") }
+      items.push(Field { line: field.line, keyword, value })
+    }
+  }
+
+  items
+}
+
+pub fn Block.required_items(self, keyword: Str) -> List<Field> {
+  items = @items(keyword)
+  if items.is_empty() { fail @missing(keyword) }
+  items
+}
+
+fn Block.missing(self, keyword: Str) -> Mistake {
+  @mistake("this {@kind.name} needs a \"{keyword}\" line")
+}

@@ -1,0 +1,53 @@
+test "lines are grouped under their headings, whatever the spacing and line endings" {
+  blocks = split("\u{feff}# A comment\r\nLearner  Bo\tLee \r\n\r\n\tCAP 2h\r\nlesson Flat #2")
+  cap = Field { line: 4, keyword: "cap", value: "2h" }
+  expect blocks == [
+    Block { line: 2, kind: :learner, name: "Bo Lee", fields: [cap] },
+    Block { line: 5, kind: :lesson, name: "Flat #2" },
+  ]
+}
+
+test "a list goes on over commas and repeated lines" {
+  lesson = split("lesson Bo\npickup Mill, Town Hall\ncar manual\npickup Park")[0]
+  expect lesson.items("pickup").map(item => (item.line, item.value))
+    == [(2, "Mill"), (2, "Town Hall"), (4, "Park")]
+  expect lesson.required_items("dropoff") fails Mistake {
+    line: 1,
+    message: `this lesson needs a "dropoff" line`,
+  }
+
+  expect split("lesson Bo\npickup Mill,")[0].items("pickup") fails Mistake {
+    line: 2,
+    message: `"pickup" has an empty item`,
+  }
+}
+
+test "a single value has to be given once" {
+  lesson = split("lesson Bo\ncar manual\ncar automatic\nlength 1h")[0]
+  expect lesson.required("length").value == "1h"
+  expect lesson.required("car") fails Mistake {
+    line: 3,
+    message: `"car" was already given on line 2`,
+  }
+
+  expect lesson.required("times") fails Mistake { line: 1, .. }
+}
+
+test "a line that doesn't belong is refused" {
+  expect split("cap 2h") fails Mistake {
+    line: 1,
+    message: `expected school, instructor, learner or lesson, but found "cap"`,
+  }
+
+  expect split("school\ncap 2h") fails Mistake {
+    line: 2,
+    message: `"cap" isn't one of the school's lines (break, travel)`,
+  }
+
+  expect split("\ninstructor") fails Mistake {
+    line: 2,
+    message: `"instructor" needs a person's name after it`,
+  }
+
+  expect split([10, 255]) fails Mistake { line: 2, message: "this isn't UTF-8 text" }
+}
