@@ -1,0 +1,45 @@
+// What the manager supplies for one week, and the bookings that are made from it.
+import ./times { Length, Minutes, Span }
+
+pub type InstructorId = index of Week.instructors
+pub type LearnerId = index of Week.learners
+pub type RequestId = index of Week.requests
+pub type PlaceId = index of Week.places
+
+pub type Transmission = manual | automatic
+
+// An instructor may work for `after` minutes, and then needs a gap of at least `length`.
+pub data BreakRule { length: Length, after: Length }
+
+// A time when an instructor works and has this kind of car.
+pub data Shift { span: Span, car: Transmission }
+
+pub data Instructor { name: Text, shifts: List<Shift>, breaks: BreakRule }
+pub data Learner { name: Text, cap: Minutes }
+
+pub data Request {
+  line: Int,  // Where it is in the file, which tells one learner's requests apart.
+  learner: LearnerId,
+  length: Length,
+  car: Transmission,
+  times: List<Span>,
+  pickups: List<PlaceId>,
+  dropoffs: List<PlaceId>,
+}
+
+pub data Week {
+  instructors: List<Instructor>,
+  learners: List<Learner>,
+  requests: List<Request>,
+  places: List<Text>,
+  travel: Length,  // How long a learner needs to get from one place to another.
+}
+
+pub data Booking {
+  request: RequestId,
+  learner: LearnerId,
+  instructor: InstructorId,
+  span: Span,
+  pickup: PlaceId,
+  dropoff: PlaceId,
+}

@@ -1,0 +1,92 @@
+import ./blocks { Mistake }
+
+const sample = """
+  lesson bo
+    length 1h30m
+    car Automatic
+    times Tue 10:00-11:00, Tue 09:00-10:00
+    pickup Mill, Park, mill
+    dropoff PARK
+  school
+    break 30m after 3h
+    travel 20m
+  instructor Ann
+    manual Mon-Tue 09:00-12:00
+    automatic Tue 11:00-13:00
+  instructor Cy
+    break 1h after 2h 30m
+  learner Al
+    cap 0h
+  learner Bo
+    cap 2h
+  """
+
+test "every part of a file is read" {
+  expect parse(sample) == Week {
+    instructors: [
+      Instructor {
+        name: "Ann",
+        shifts: [
+          Shift { span: Span { start: 540, end: 720 }, car: :manual },
+          Shift { span: Span { start: 1980, end: 2160 }, car: :manual },
+          Shift { span: Span { start: 2100, end: 2220 }, car: :automatic },
+        ],
+        breaks: BreakRule { length: 30, after: 180 },
+      },
+      Instructor { name: "Cy", shifts: [], breaks: BreakRule { length: 60, after: 150 } },
+    ],
+    learners: [Learner { name: "Al", cap: 0 }, Learner { name: "Bo", cap: 120 }],
+    requests: [
+      Request {
+        line: 1,
+        learner: LearnerId(1),
+        length: 90,
+        car: :automatic,
+        times: [Span { start: 1980, end: 2100 }],
+        pickups: [PlaceId(0), PlaceId(1)],
+        dropoffs: [PlaceId(1)],
+      },
+    ],
+    places: ["Mill", "Park"],
+    travel: 20,
+  }
+}
+
+test "an empty file is an empty week, with the default travel time" {
+  expect parse("") == Week { instructors: [], learners: [], requests: [], places: [], travel: 15 }
+}
+
+// Returns the mistake that's reported after one edit of the sample.
+fn mistake_after(from: Str, to: Str) -> Text {
+  _ = parse(sample.replace(from, to)) catch e { return "{e.line}: {e.message}" }
+  "none"
+}
+
+test "each mistake is reported with its line" {
+  expect mistake_after("lesson bo", "lesson Di") == `1: there's no learner called "Di"`
+  expect mistake_after("1h30m", "0m")
+    == `2: expected a time such as 45m or 1h30m, from 1m to 168h, but found "0m"`
+  expect mistake_after("Automatic", "auto") == `3: expected manual or automatic, but found "auto"`
+  expect mistake_after("10:00-11:00", "11:00-10:00").starts_with("4: expected days and hours")
+  expect mistake_after("dropoff PARK", "") == `1: this lesson needs a "dropoff" line`
+  expect mistake_after("30m after 3h", "30m")
+    == `8: expected a rule such as 30m after 3h, but found "30m"`
+  expect mistake_after("break 30m after 3h", "")
+    == `10: this instructor or the school needs a "break" line`
+  expect mistake_after("instructor Cy", "school") == "13: the school is already on line 7"
+  expect mistake_after("instructor Cy", "instructor ANN") == `13: "ANN" is already on line 10`
+  expect mistake_after("learner Al", "learner bo") == `17: "Bo" is already on line 15`
+  expect mistake_after("cap 2h", "cap 2")
+    == `18: expected a time such as 3h, up to 168h, but found "2"`
+  expect mistake_after("cap 2h", "") == `17: this learner needs a "cap" line`
+}
+
+test "a damaged file is read or refused, and never crashes" (position: u16, new_byte: u8?) {
+  var contents = copy sample.bytes
+  at = Int(position) % contents.size
+  if new_byte is some(byte) { contents[at] = byte } else { contents.truncate(at) }
+  _ = parse(contents) catch Mistake(mistake) {
+    expect 1 <= mistake.line <= 19
+    return
+  }
+}
