@@ -43,3 +43,12 @@ pub data Booking {
   pickup: PlaceId,
   dropoff: PlaceId,
 }
+
+// Whether one learner could get from the end of `first` to the start of `second`.
+pub fn Week.can_follow(self, first: Booking, second: Booking) -> Bool {
+  first.span.end + @travel_between(first.dropoff, second.pickup) <= second.span.start
+}
+
+pub fn Week.travel_between(self, from: PlaceId, to: PlaceId) -> Int {
+  if from == to { 0 } else { @travel }
+}

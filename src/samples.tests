@@ -1,0 +1,33 @@
+// Short ways to write weeks and bookings in tests.
+import ./times
+import ./week { Booking, InstructorId, PlaceId, RequestId, Week }
+import ./week_file
+
+// A lesson's block, from a row such as "Bo | 1h | manual | Mon 09:00-12:00 | Mill | Park".
+fn lesson_block(row: Str) -> Text {
+  [learner, length, car, when, pickup, dropoff] = row.split('|').list() else panic("six cells")
+  "lesson {learner}\nlength {length}\ncar {car}\ntimes {when}\npickup {pickup}\ndropoff {dropoff}\n"
+}
+
+// `people` is the rest of the file, with ";" for a new line.
+pub fn week_of(people: Str, lessons: [Str]) -> Week {
+  week_file.parse(people.replace(";", "\n") + "\n" + lessons.map(row => lesson_block(row)).join(""))
+}
+
+// `row` is as in "Ann | Mon 09:00-10:00 | Mill | Park".
+pub fn booking(week: Week, request: Int, row: Str) -> Booking {
+  [name, when, pickup, dropoff] = row.split('|').map(cell => cell.trim()) else panic("four cells")
+  instructor = week.instructors.find_where(each => each.name == name) else panic("an instructor")
+  Booking {
+    request: RequestId(request),
+    learner: week.requests[RequestId(request)].learner,
+    instructor: InstructorId(instructor),
+    span: (times.parse_spans(when) else panic("a span"))[0],
+    pickup: place(week, pickup),
+    dropoff: place(week, dropoff),
+  }
+}
+
+fn place(week: Week, name: Str) -> PlaceId {
+  PlaceId(week.places.find_where(each => each == name) else panic("a place"))
+}
