@@ -1,0 +1,171 @@
+// Finds room for one more lesson without moving any other, or says exactly why there's none.
+import ./times { Span }
+import ./week { Booking, BreakRule, InstructorId, LearnerId, PlaceId, RequestId, Week }
+
+// Why a lesson doesn't fit. Each is tested only once those above it have been passed, and the
+// reason for a lesson is the furthest that any instructor and time got.
+pub type Reason =
+  | times_too_short
+  | no_car
+  | no_shared_hours
+  | too_long
+  | over_cap
+  | instructors_busy
+  | no_chain
+  | learner_busy
+  | needs_break
+
+fn further(a: Reason, b: Reason) -> Reason {
+  if Int(a) < Int(b) { b } else { a }
+}
+
+pub type Diaries {
+  by_instructor: SideTable<InstructorId, List<Booking>>,  // Each list is in order of time.
+  by_learner: SideTable<LearnerId, List<Booking>>,
+}
+
+pub fn Diaries.new(week: Week) -> Diaries {
+  Diaries {
+    by_instructor: SideTable<InstructorId, List<Booking>>.filled(week.instructors, []),
+    by_learner: SideTable<LearnerId, List<Booking>>.filled(week.learners, []),
+  }
+}
+
+pub fn Diaries.add(edit self, booking: Booking) {
+  edit diary = @by_instructor[booking.instructor]
+  diary.insert(diary.partition_point(other => other.span.start < booking.span.start), booking)
+  @by_learner[booking.learner].push(booking)
+}
+
+// Returns the bookings in order of instructor, and then of time.
+pub fn Diaries.bookings(self) -> List<Booking> { @by_instructor.items.flat_map(diary => diary) }
+
+// Returns the first booking that keeps every rule, or fails with a Reason.
+pub fn Diaries.find_room(self, week: Week, id: RequestId) -> Booking {
+  request = week.requests[id]
+  if request.times.all(time => time.minutes() < request.length) { fail Reason.times_too_short }
+
+  var reason = Reason.no_car
+  for who: InstructorId, instructor in week.instructors {
+    for shift in instructor.shifts {
+      if shift.car != request.car { continue }
+      reason = further(reason, :no_shared_hours)
+      for time in request.times {
+        hours = shift.span.overlap(time) else continue
+        if hours.minutes() < request.length { continue }
+        return @find_in_hours(week, id, who, hours) catch obstacle {
+          reason = further(reason, obstacle)
+          continue
+        }
+      }
+    }
+  }
+
+  fail reason
+}
+
+// Looks in `hours`, which suit both the learner and the instructor.
+fn Diaries.find_in_hours(
+  self,
+  week: Week,
+  id: RequestId,
+  who: InstructorId,
+  hours: Span,
+) -> Booking {
+  request = week.requests[id]
+  if request.length > week.instructors[who].breaks.after { fail Reason.too_long }
+  booked = @by_learner[request.learner].sum(booking => booking.span.minutes())
+  if booked + request.length > week.learners[request.learner].cap { fail Reason.over_cap }
+
+  diary = @by_instructor[who]
+  var reason = Reason.instructors_busy
+  for at in 0..=diary.size {
+    gap = Gap { instructor: who, earlier: diary[..at], later: diary[at..] }
+    free = gap.within(hours) else continue
+    if free.minutes() < request.length { continue }
+    return @find_in_gap(week, id, gap, free) catch obstacle {
+      reason = further(reason, obstacle)
+      continue
+    }
+  }
+
+  fail reason
+}
+
+// A point in an instructor's diary, with the lessons on each side of it.
+type Gap { instructor: InstructorId, earlier: [Booking], later: [Booking] }
+
+fn Gap.within(self, hours: Span) -> Span? {
+  start = max(hours.start, @earlier.last()?.span.end else hours.start)
+  end = min(hours.end, @later.first()?.span.start else hours.end)
+  if start < end { Span { start, end } } else { none }
+}
+
+// How long the instructor would work without a break, with a lesson in this gap.
+fn Gap.work_around(self, lesson: Span, rule: BreakRule) -> Int {
+  var start = lesson.start, end = lesson.end
+  for booking in reverse @earlier {
+    if start - booking.span.end >= rule.length { break }
+    start = booking.span.start
+  }
+
+  for booking in @later {
+    if booking.span.start - end >= rule.length { break }
+    end = booking.span.end
+  }
+
+  end - start
+}
+
+// Looks in `free`, which is a part of the gap that's long enough.
+fn Diaries.find_in_gap(self, week: Week, id: RequestId, gap: Gap, free: Span) -> Booking {
+  request = week.requests[id]
+  pickups = request.pickups.filter(place => {
+    gap.earlier.last_items(1).all(last => last.span.day() != free.day() or last.dropoff == place)
+  })
+
+  dropoffs = request.dropoffs.filter(place => {
+    gap.later.first_items(1).all(next => next.span.day() != free.day() or next.pickup == place)
+  })
+
+  if pickups.is_empty() or dropoffs.is_empty() { fail Reason.no_chain }
+
+  others = @by_learner[request.learner]
+  rule = week.instructors[gap.instructor].breaks
+  var reason = Reason.learner_busy
+  for start in free.start..=free.end - request.length {
+    span = Span { start, end: start + request.length }
+    pickup = pickups.first_where(place => can_arrive(week, others, span, place)) else continue
+    dropoff = dropoffs.first_where(place => can_go_on(week, others, span, place)) else continue
+    if gap.work_around(span, rule) <= rule.after {
+      return Booking {
+        request: id,
+        learner: request.learner,
+        instructor: gap.instructor,
+        span,
+        pickup,
+        dropoff,
+      }
+    }
+
+    reason = :needs_break
+  }
+
+  fail reason
+}
+
+// Whether a learner can get to the pickup from each of their earlier lessons.
+fn can_arrive(week: Week, others: [Booking], lesson: Span, pickup: PlaceId) -> Bool {
+  others.all(other => {
+    other.span.start >= lesson.start
+      or other.span.end + week.travel_between(other.dropoff, pickup) <= lesson.start
+  })
+}
+
+// Whether a learner can get from the drop-off to each of their later lessons.
+fn can_go_on(week: Week, others: [Booking], lesson: Span, dropoff: PlaceId) -> Bool {
+  others.all(other => {
+    other.span.start < lesson.start
+      or lesson.end + week.travel_between(dropoff, other.pickup) <= other.span.start
+  })
+}
