@@ -1,0 +1,37 @@
+// Plans a week: which lessons are booked, and why each of the others isn't.
+import ./diaries { Diaries, Reason }
+import ./rules
+import ./week { Booking, RequestId, Week }
+
+pub data LeftOut { request: RequestId, reason: Reason }
+
+// `bookings` is in order of instructor and then of time, and `left_out` in the file's order.
+pub data Plan { bookings: List<Booking>, left_out: List<LeftOut> }
+
+pub fn plan(week: Week) -> Plan {
+  claim rules.are_kept(week, result.bookings)
+
+  planned = fill(week)
+  if not rules.check(week, planned.bookings) { panic("the planned schedule breaks a rule") }
+  planned
+}
+
+// A new booking can give an earlier request a chain to join, so this goes round until a pass books
+// nothing. The reasons from that last pass are then true of the finished schedule.
+fn fill(week: Week) -> Plan {
+  var diaries = Diaries(week), waiting = List.filled_by(week.requests.size, at => RequestId(at))
+  loop {
+    var left_out = List<LeftOut>()
+    for request in waiting {
+      booking = diaries.find_room(week, request) catch reason {
+        left_out.push(LeftOut { request, reason })
+        continue
+      }
+
+      diaries.add(booking)
+    }
+
+    if left_out.size == waiting.size { return Plan { bookings: diaries.bookings(), left_out } }
+    waiting = left_out.map(each => each.request)
+  }
+}

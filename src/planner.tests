@@ -1,0 +1,41 @@
+import ./model
+import ./samples { week_of }
+
+test "a request that only fits after a later one is still booked" {
+  week = week_of("instructor Ann; break 1h after 9h; manual Mon 09:00-12:00; learner Bo; cap 9h", [
+    "Bo | 1h | manual | Mon 09:00-10:00 | Mill | Park",
+    "Bo | 1h | manual | Mon 11:00-12:00 | Pier | Mill",
+    "Bo | 1h | manual | Mon 10:00-11:00 | Park | Pier",
+  ])
+  expect plan(week).bookings.map(each => Int(each.request)) == [0, 2, 1]
+}
+
+// Checks a plan against the model: its bookings, its reasons, and that it covers each request once.
+fn expect_sound(week: Week, planned: Plan) {
+  for at, booking in planned.bookings {
+    expect model.choices(week, booking.request).has(booking)
+    expect model.objection(week, planned.bookings[..at], booking) is none
+  }
+
+  for each in planned.left_out {
+    expect model.reason(week, planned.bookings, each.request) == each.reason
+  }
+
+  covered = planned.bookings.map(each => Int(each.request))
+    + planned.left_out.map(each => Int(each.request))
+  expect covered.sorted() == List.filled_by(week.requests.size, at => at)
+}
+
+test "a plan keeps the rules, and nothing is left out without a true reason" (seed: u32) {
+  week = model.tiny_week(seed, Int(seed) % 13)
+  expect_sound(week, plan(week))
+}
+
+test "the tiny weeks reach every reason" {
+  var seen = Set<Reason>()
+  for seed in 0..200 {
+    for each in plan(model.tiny_week(seed, 12)).left_out { seen.add(each.reason) }
+  }
+
+  expect seen == Set.of(Reason.all)
+}
