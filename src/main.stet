@@ -1,9 +1,11 @@
 // lessons FILE
 //
-// Reads a week's instructors and requested lessons.
+// Reads a week's instructors and requested lessons, plans it, and prints the plan.
 import cli
 import io
 import system
+import ./planner
+import ./report
 import ./week_file
 
 // Packs driving lessons into instructors' days, and says why any others don't fit.
@@ -28,7 +30,8 @@ fn main() -> u8 {
     return report_error(1, "line {mistake.line}: {mistake.message}")
   }
 
-  io.with_stdout(add => add("{week.requests.size} requested\n")) catch e {
+  printed = report.text(week, planner.plan(week))
+  io.with_stdout(add => add(printed)) catch e {
     return report_error(3, "the output is incomplete: {e.text()}")
   }
 
