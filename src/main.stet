@@ -1,4 +1,4 @@
-// lessons FILE
+// lessons FILE [--effort N]
 //
 // Reads a week's instructors and requested lessons, plans it, and prints the plan.
 import cli
@@ -8,12 +8,19 @@ import ./planner
 import ./report
 import ./week_file
 
+type Effort = Int where 0 <= it <= 1_000_000
+
 // Packs driving lessons into instructors' days, and says why any others don't fit.
 data Options {
   file: cli.FileOrDash,  // the week's instructors, learners and lessons, or - for standard input
+  effort: Effort = 10,   // how long to search: twice the number takes up to twice the time
 }
 
 Options is cli.Cli { file as "FILE" }
+
+// A larger week needs more tries. A small one gets extra, since they take no time that anyone
+// notices.
+fn tries_for(effort: Effort, request_count: Size) -> Int { effort * 1000 * (request_count + 50) }
 
 // Prints the message on standard error, with any control characters escaped, and returns the code.
 fn report_error(exit_code: u8, message: Str) -> u8 {
@@ -30,7 +37,7 @@ fn main() -> u8 {
     return report_error(1, "line {mistake.line}: {mistake.message}")
   }
 
-  printed = report.text(week, planner.plan(week))
+  printed = report.text(week, planner.plan(week, tries_for(options.effort, week.requests.size)))
   io.with_stdout(add => add(printed)) catch e {
     return report_error(3, "the output is incomplete: {e.text()}")
   }

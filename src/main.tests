@@ -59,6 +59,7 @@ test "a missing file or a wrong command line exits with 2" with scenarios {
     expect run_command("x")
       == CommandResult { exit_code: 2, stderr: "lessons: \"x\": no such file or folder\n" }
     expect run_command("").exit_code == 2
+    expect run_command("week --effort -1").exit_code == 2
     expect run_command("--help").stdout.contains("usage")
   })
 }

@@ -150,3 +150,28 @@ pub fn reason(week: Week, bookings: [Booking], id: RequestId) -> Reason? {
 
   furthest
 }
+
+// The most lesson time that any schedule has. Every schedule can be built in order of time, and
+// keeps the rules at each step of that.
+pub fn most_minutes(week: Week) -> Int {
+  everything = List
+    .filled_by(week.requests.size, at => choices(week, RequestId(at)))
+    .flat_map(each => each)
+    .sorted_by(each => each.span.start)
+  most_after(week, [], everything, 0)
+}
+
+// Returns the most minutes for `chosen` with some of `later`, or `to_beat` if that's more.
+fn most_after(week: Week, chosen: [Booking], later: [Booking], to_beat: Int) -> Int {
+  minutes = chosen.sum(each => each.span.end - each.span.start)
+  var most = max(to_beat, minutes)
+  for at, next in later {
+    unbooked = Set.of(later[at..].map(each => each.request)).keys()
+    if minutes + unbooked.sum(id => Int(week.requests[id].length)) <= most { break }
+    if objection(week, chosen, next) is not none { continue }
+    rest = later[at..].filter(each => each.request != next.request)
+    most = most_after(week, chosen + [next], rest, most)
+  }
+
+  most
+}

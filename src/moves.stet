@@ -43,11 +43,20 @@ pub fn Moves.propose(self, week: Week, draft: Draft, edit rng: random.Rng) -> Li
     change.keep_to_cap(week, request, edit rng)
   }
 
+  // Days are timed in this order, so these can now make way for the lesson that was just placed.
+  if rng.chance(0.1) {
+    for other in draft.booked_for(week.requests[request].learner) {
+      _ = change.open(draft.day_of(other) else panic("the request is booked"))
+    }
+  }
+
   change.orders
 }
 
-// A position in the day's order that's near a time when the request could be taught.
+// A position in the day's order. It's usually near a time when the request could be taught, but
+// sometimes anywhere, since the other lessons may be able to move a long way.
 fn position_for(week: Week, draft: Draft, id: RequestId, day: DayId, edit rng: random.Rng) -> Int {
+  if rng.chance(0.2) { return rng.between(0, draft.days[day].lessons.size) }
   request = week.requests[id]
   hours = rng.choice(draft.days[day].hours_for(request)) else panic("the day suits the request")
   start = rng.between(hours.start, hours.end - request.length)

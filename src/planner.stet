@@ -1,6 +1,7 @@
 // Plans a week: which lessons are booked, and why each of the others isn't.
 import ./diaries { Diaries, Reason }
 import ./rules
+import ./search
 import ./week { Booking, RequestId, Week }
 
 pub data LeftOut { request: RequestId, reason: Reason }
@@ -8,18 +9,24 @@ pub data LeftOut { request: RequestId, reason: Reason }
 // `bookings` is in order of instructor and then of time, and `left_out` in the file's order.
 pub data Plan { bookings: List<Booking>, left_out: List<LeftOut> }
 
-pub fn plan(week: Week) -> Plan {
+// `tries` is how many changes the search may try. With 0, it's first come, first served.
+pub fn plan(week: Week, tries: Int) -> Plan {
   claim rules.are_kept(week, result.bookings)
 
-  planned = fill(week)
+  planned = fill(week, search.best_bookings(week, tries))
   if not rules.check(week, planned.bookings) { panic("the planned schedule breaks a rule") }
   planned
 }
 
-// A new booking can give an earlier request a chain to join, so this goes round until a pass books
-// nothing. The reasons from that last pass are then true of the finished schedule.
-fn fill(week: Week) -> Plan {
-  var diaries = Diaries(week), waiting = List.filled_by(week.requests.size, at => RequestId(at))
+// Adds whatever still fits around `found`. A new booking can give an earlier request a chain to
+// join, so this goes round until a pass books nothing. The reasons from that last pass are then
+// true of the finished schedule.
+fn fill(week: Week, found: [Booking]) -> Plan {
+  var diaries = Diaries(week)
+  for booking in found { diaries.add(booking) }
+  booked = Set.of(found.map(booking => booking.request))
+  var waiting = List.filled_by(week.requests.size, at => RequestId(at))
+  waiting.retain(request => not booked.has(request))
   loop {
     var left_out = List<LeftOut>()
     for request in waiting {

@@ -7,7 +7,7 @@ test "a request that only fits after a later one is still booked" {
     "Bo | 1h | manual | Mon 11:00-12:00 | Pier | Mill",
     "Bo | 1h | manual | Mon 10:00-11:00 | Park | Pier",
   ])
-  expect plan(week).bookings.map(each => Int(each.request)) == [0, 2, 1]
+  expect plan(week, 0).bookings.map(each => Int(each.request)) == [0, 2, 1]
 }
 
 // Checks a plan against the model: its bookings, its reasons, and that it covers each request once.
@@ -28,14 +28,40 @@ fn expect_sound(week: Week, planned: Plan) {
 
 test "a plan keeps the rules, and nothing is left out without a true reason" (seed: u32) {
   week = model.tiny_week(seed, Int(seed) % 13)
-  expect_sound(week, plan(week))
+  expect_sound(week, plan(week, 0))
+  expect_sound(week, plan(week, 300))
 }
 
 test "the tiny weeks reach every reason" {
   var seen = Set<Reason>()
   for seed in 0..200 {
-    for each in plan(model.tiny_week(seed, 12)).left_out { seen.add(each.reason) }
+    for each in plan(model.tiny_week(seed, 12), 0).left_out { seen.add(each.reason) }
   }
 
   expect seen == Set.of(Reason.all)
+}
+
+test "an early request gives way to a chain with more time" {
+  week = week_of("instructor Ann; break 1h after 9h; manual Mon 09:00-12:00; learner Bo; cap 9h", [
+    "Bo | 2h | manual | Mon 09:00-12:00 | Ford | Ford",
+    "Bo | 90m | manual | Mon 09:00-12:00 | Park | Pier",
+    "Bo | 90m | manual | Mon 09:00-12:00 | Mill | Park",
+  ])
+  expect plan(week, 0).bookings.map(each => Int(each.request)) == [0]
+  expect plan(week, 1000).bookings.map(each => Int(each.request)) == [2, 1]
+}
+
+// The search doesn't promise the best schedule, so these weeks are fixed, and its one miss is
+// named. In week 134, a learner's travel time spans a whole lesson and the gap before it, and a
+// draft only counts the lesson.
+test "tiny weeks get as much lesson time as trying every schedule finds" {
+  set_time_limit(120s)
+  var missed = List<Int>()
+  for seed in 0..200 {
+    week = model.tiny_week(seed, 5)
+    minutes = plan(week, 20_000).bookings.sum(each => each.span.minutes())
+    if minutes != model.most_minutes(week) { missed.push(seed) }
+  }
+
+  expect missed == [134]
 }

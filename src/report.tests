@@ -65,5 +65,5 @@ test "names can't send control codes to the terminal" {
   people = "instructor A\u{1b}; break 1h after 1h; manual Mon 09:00-10:00; learner B\u{1b}; cap 1h"
   lesson = "B\u{1b} | 1h | manual | Mon 09:00-10:00 | C\u{1b} | C\u{1b}"
   week = week_of(people, [lesson, lesson])
-  expect not text(week, planner.plan(week)).contains("\u{1b}")
+  expect not text(week, planner.plan(week, 0)).contains("\u{1b}")
 }
