@@ -13,12 +13,10 @@ pub data Day { instructor: InstructorId, shifts: List<Shift>, lessons: List<Book
 // A new order of lessons for one day.
 pub data Order { day: DayId, requests: List<RequestId> }
 
-data Entry { day: DayId, booking: Booking }
-
 pub type Draft {
   pub readonly days: List<Day>,  // In order of instructor, and then of weekday.
-  entries: SideTable<RequestId, Entry?>,
-  requests_of: SideTable<LearnerId, List<RequestId>>,
+  day_by_request: SideTable<RequestId, DayId?>,
+  by_learner: SideTable<LearnerId, List<Booking>>,
 }
 
 pub fn Draft.new(week: Week) -> Draft {
@@ -30,15 +28,17 @@ pub fn Draft.new(week: Week) -> Draft {
     }
   }
 
-  var requests_of = SideTable<LearnerId, List<RequestId>>.filled(week.learners, [])
-  for id: RequestId, request in week.requests { requests_of[request.learner].push(id) }
-  Draft { days, entries: SideTable<RequestId, Entry?>.filled(week.requests, none), requests_of }
+  Draft {
+    days,
+    day_by_request: SideTable<RequestId, DayId?>.filled(week.requests, none),
+    by_learner: SideTable<LearnerId, List<Booking>>.filled(week.learners, []),
+  }
 }
 
-pub fn Draft.day_of(self, request: RequestId) -> DayId? { @entries[request]?.day }
+pub fn Draft.day_of(self, request: RequestId) -> DayId? { @day_by_request[request] }
 
 pub fn Draft.booked_for(self, learner: LearnerId) -> List<RequestId> {
-  @requests_of[learner].filter(request => @entries[request] is not none)
+  @by_learner[learner].map(booking => booking.request)
 }
 
 // The times, long enough for the lesson, that suit both its learner and this day's instructor.
@@ -74,12 +74,20 @@ pub fn Draft.reorder(edit self, week: Week, orders: [Order], edit rng: random.Rn
 }
 
 fn Draft.vacate(edit self, day: DayId) -> List<Booking> {
-  for booking in @days[day].lessons { @entries[booking.request] = none }
+  for booking in @days[day].lessons {
+    @day_by_request[booking.request] = none
+    @by_learner[booking.learner].retain(other => other.request != booking.request)
+  }
+
   replace(edit @days[day].lessons, [])
 }
 
 fn Draft.occupy(edit self, day: DayId, take lessons: List<Booking>) {
-  for booking in lessons { @entries[booking.request] = Entry { day, booking } }
+  for booking in lessons {
+    @day_by_request[booking.request] = day
+    @by_learner[booking.learner].push(booking)
+  }
+
   @days[day].lessons = lessons
 }
 
@@ -97,8 +105,7 @@ fn Draft.lay_out(self, week: Week, order: Order, edit rng: random.Rng) -> List<B
     var hours = day.hours_for(request)
     cut_out(edit hours, 0, rested_from)
     cut_out(edit hours, rest_until, times.minutes_per_week)
-    for sibling in @requests_of[request.learner] {
-      other = @entries[sibling]?.booking else continue
+    for other in @by_learner[request.learner] {
       cut_out(
         edit hours,
         other.span.start - week.travel_between(trips[at].dropoff, other.pickup),

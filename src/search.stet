@@ -43,11 +43,13 @@ fn anneal(
 ) -> Best {
   var draft = copy empty, best = Best(empty)
   unit = F64(total_length(week, moves.bookable)) / F64(moves.bookable.size)
-  for done in 0..tries {
+  var done = 0
+  while done < tries {
     progress = F64(done) / F64(tries)
     temperature = unit * between(first_temperature, last_temperature, progress)
     penalty = unit * between(first_penalty, last_penalty, progress)
     orders = moves.propose(week, draft, edit rng)
+    done += tries_used(orders)
     if gain(week, draft, orders, penalty) < temperature * rng.float().ln() { continue }
     if not draft.reorder(week, orders, edit rng) { continue }
     best.notice(draft, orders)
@@ -55,6 +57,12 @@ fn anneal(
   }
 
   best
+}
+
+// A day with dozens of short lessons is much slower to time, so a move on one counts as several
+// tries. That keeps the search's running time about the same for any shape of week.
+fn tries_used(orders: [Order]) -> Int {
+  1 + orders.sum(order => order.requests.size * order.requests.size / 150)
 }
 
 // Goes from `first` to `last` by equal ratios, as `progress` goes from 0 to 1.

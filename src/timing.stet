@@ -42,13 +42,18 @@ fn earliest_stretches(stops: [Stop], rule: BreakRule) -> List<Stretch?> {
       ready = previous.end + max(stop.pause, rule.length)
     }
 
+    var start = stop.earliest_start(ready) else continue
+    var end = start - stop.pause
     for last in first..stops.size {
-      (start, end) = without_break(stops[first..=last], ready, rule.after) else break
+      next = stops[last]
+      end = (next.earliest_start(end + next.pause) else break) + next.length
+      if end - start > rule.after {
+        (start, end) = without_break(stops[first..=last], end - rule.after, rule.after) else break
+      }
+
       if best[last] is not some(known) or end <= known.end {
         best[last] = Stretch { first, start, end }
       }
-
-      ready = start
     }
   }
 

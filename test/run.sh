@@ -27,3 +27,14 @@ expect_text err 'no such file or folder'
 
 expect_exit 0 "$PROGRAM" --help
 expect_text out usage
+
+# A week of very short lessons has hundreds in each day. The best is 11h on each of five days.
+awk 'BEGIN {
+  print "instructor Ann\n manual Mon-Fri 08:00-20:00\n break 30m after 4h"
+  for (n = 0; n < 1000; n++) {
+    print "learner L" n "\n cap 1h\nlesson L" n "\n length 5m\n car manual"
+    print " times Mon-Fri 08:00-20:00\n pickup Mill\n dropoff Mill"
+  }
+}' > short
+expect_exit 0 "$PROGRAM" short --effort 1
+expect_text out 'Booked 660 of 1,000 lessons'
