@@ -1,6 +1,6 @@
 // The rules that every schedule keeps, and a check that's proved to enforce them. The planner's
 // answer has to pass it, so no slip in the search can print a schedule that breaks one.
-import ./times { Length }
+import ./times { Length, Time }
 import ./week { Booking, InstructorId, Week }
 
 pub spec fn are_kept(week: Week, bookings: [Booking]) -> Bool {
@@ -113,6 +113,37 @@ pub spec fn has_break(
 pub spec fn is_free(bookings: [Booking], who: InstructorId, from: Int, until: Int) -> Bool {
   every booking in bookings {
     if booking.instructor == who { booking.span.end <= from or until <= booking.span.start }
+  }
+}
+
+// The harms that the rules are there to prevent, put by the clock and not by pairs of lessons.
+
+pub spec fn is_during(booking: Booking, minute: Int) -> Bool {
+  booking.span.start <= minute < booking.span.end
+}
+
+pub proof fn nobody_has_two_lessons_in_one_minute(
+  week: Week,
+  bookings: [Booking],
+  a: Booking,
+  b: Booking,
+  minute: Time,
+) {
+  require are_kept(week, bookings), bookings.has(a), bookings.has(b)
+  require is_during(a, minute), is_during(b, minute)
+  claim a == b or (a.instructor != b.instructor and a.learner != b.learner)
+}
+
+// Any time that's longer than an instructor may work has a minute when they aren't teaching.
+pub proof fn nobody_teaches_nonstop(
+  week: Week,
+  bookings: [Booking],
+  who: InstructorId,
+  from: Time,
+) {
+  require are_kept(week, bookings), Int(who) < week.instructors.size
+  claim any minute in from..=from + week.instructors[who].breaks.after {
+    every booking in bookings { booking.instructor != who or not is_during(booking, minute) }
   }
 }
 
