@@ -21,3 +21,18 @@
 5. No instructor works too long without a break, and a gap that's too short isn't one.
 6. Every lesson is either booked or reported with a true reason, and none is left out that could
    be added to the schedule as it's printed.
+
+## Other rules that a user would notice
+- Hours and times lie within one day, from 00:00 to 24:00, so no lesson runs over midnight. Those
+  of one day that touch or overlap are joined, an instructor's only if the car is the same kind.
+- Midnight isn't a break unless the gap around it is long enough. The week doesn't wrap round.
+- A lesson is never split or shortened, so one that's longer than an instructor may work without a
+  break isn't given to them.
+- A learner may have several lessons in a day, and with different instructors.
+- A reason is about the schedule as it's printed. Where several apply, it's the last rule that any
+  instructor and time got to, in this order: the request's times, the car, the instructor's hours,
+  the lesson's length, the cap, a free instructor, the chain, a free learner, the break.
+- Among schedules with the same lesson time the choice is arbitrary, and so is the choice among
+  places that suit. The order of the file gives no priority, and work isn't shared out evenly.
+- An instructor's days without hours aren't printed, and those with hours but no lessons say so.
+- Only the first mistake that's found in a file is reported.

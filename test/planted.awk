@@ -50,7 +50,8 @@ BEGIN {
   for (n = 0; n < decoys; n++) {
     minutes = some_length()
     times = around(below(5), some_start(minutes), minutes)
-    request(below(learners), minutes, below(3) ? "manual" : "automatic", times, some_place(), some_place())
+    request(below(learners), minutes, below(3) ? "manual" : "automatic", times,
+      some_place(), some_place())
   }
 
   for (n = 0; n < learners; n++) print "learner Learner " n "\n  cap " cap[n] + 60 * below(2) "m"

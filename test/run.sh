@@ -38,3 +38,8 @@ awk 'BEGIN {
 }' > short
 expect_exit 0 "$PROGRAM" short --effort 1
 expect_text out 'Booked 660 of 1,000 lessons'
+
+# README.md's example.
+expect_exit 0 "$PROGRAM" "$(dirname "$0")/../examples/week.txt"
+expect_text out '  14:00-15:00  Ed       manual  Station -> Mill Lane'
+expect_text out 'Booked 7 of 10 lessons, 11h of 14h.'
