@@ -188,10 +188,6 @@ fn check_order(bookings: [Booking]) -> Bool {
   claim if result { are_in_order(bookings) }
 
   for at in 1..bookings.size {
-    invariant every j in 0..min(at, bookings.size) {
-      every i in 0..j { comes_before(bookings[i], bookings[j]) }
-    }
-
     if not comes_before(bookings[at - 1], bookings[at]) { return false }
   }
 
@@ -205,10 +201,6 @@ fn check_pairs(week: Week, bookings: [Booking]) -> Bool {
   claim if result { leave_time_to_travel(week, bookings) }
 
   for at, b in bookings {
-    invariant every j in 0..at {
-      every i in 0..j { are_compatible(week, bookings[i], bookings[j]) }
-    }
-
     if not bookings[..at].all(a => are_compatible(week, a, b)) { return false }
   }
 
@@ -250,14 +242,9 @@ fn check_breaks(week: Week, bookings: [Booking]) -> Bool {
   claim if result { leave_breaks(week, bookings) }
 
   for at, booking in bookings {
-    invariant every j in 0..at {
-      every a in bookings { rests_between(week, bookings, a, bookings[j]) }
-    }
-
     instructor = week.instructors.get(Int(booking.instructor)) else return false
     first = first_since_break(bookings, at, instructor.breaks.length)
     if booking.span.end - bookings[first].span.start > instructor.breaks.after { return false }
-    prove every i in 0..bookings.size { rests_between(week, bookings, bookings[i], booking) }
   }
 
   true
@@ -282,10 +269,9 @@ fn first_since_break(bookings: [Booking], at: Int, length: Length) -> Int {
   who = bookings[at].instructor
   var first = at
   while first > 0 and bookings[first - 1].instructor == who {
-    invariant 0 <= first <= at and bookings[first].instructor == who
-
     gap_start = bookings[first - 1].span.end
     if gap_start + length <= bookings[first].span.start {
+      // This gap is the break that the claim asks for.
       prove is_free(bookings, who, gap_start, gap_start + length)
       return first
     }

@@ -6,7 +6,7 @@ import ./week { Booking, LearnerId, RequestId, Week }
 
 // These are in units of the mean lesson's length, and were tuned on weeks from test/planted.awk.
 // The temperature is roughly the loss that a move may bring and still be taken. The penalty is the
-// cost of a broken link. As the search goes on, it takes fewer losses and tolerates fewer of them.
+// cost of a broken link. As the search goes on, it takes fewer losses and mends more links.
 const first_temperature = 0.2
 const last_temperature = 0.08
 const first_penalty = 0.5
@@ -60,7 +60,7 @@ fn anneal(
 }
 
 // A day with dozens of short lessons is much slower to time, so a move on one counts as several
-// tries. That keeps the search's running time about the same for any shape of week.
+// tries. That keeps such a week from taking far longer than others of its size.
 fn tries_used(orders: [Order]) -> Int {
   1 + orders.sum(order => order.requests.size * order.requests.size / 150)
 }
