@@ -147,9 +147,19 @@ pub proof fn nobody_teaches_nonstop(
   }
 }
 
-// The bookings have to be in order of instructor, and then of time, or they don't pass.
+// The order that a schedule is listed in: by instructor, and then by time.
+pub spec fn are_in_order(bookings: [Booking]) -> Bool {
+  every j, b in bookings {
+    every i in 0..j {
+      a = bookings[i]
+      a.instructor < b.instructor or (a.instructor == b.instructor and a.span.start <= b.span.start)
+    }
+  }
+}
+
+// It passes every good schedule that's listed in order, and nothing else.
 pub fn check(week: Week, bookings: [Booking]) -> Bool {
-  claim if result { are_kept(week, bookings) }
+  claim result == (are_in_order(bookings) and are_kept(week, bookings))
 
   bookings.all(booking => check_request(week, booking))
     and check_order(bookings)
@@ -178,14 +188,15 @@ fn comes_before(a: Booking, b: Booking) -> Bool {
   a.instructor < b.instructor or (a.instructor == b.instructor and a.span.end <= b.span.start)
 }
 
-spec fn are_in_order(bookings: [Booking]) -> Bool {
+// In order, and no instructor's lessons overlap.
+spec fn are_in_turn(bookings: [Booking]) -> Bool {
   every j in 0..bookings.size {
     every i in 0..j { comes_before(bookings[i], bookings[j]) }
   }
 }
 
 fn check_order(bookings: [Booking]) -> Bool {
-  claim if result { are_in_order(bookings) }
+  claim result == are_in_turn(bookings)
 
   for at in 1..bookings.size {
     if not comes_before(bookings[at - 1], bookings[at]) { return false }
@@ -195,10 +206,11 @@ fn check_order(bookings: [Booking]) -> Bool {
 }
 
 fn check_pairs(week: Week, bookings: [Booking]) -> Bool {
-  proved require are_in_order(bookings)
-  claim if result { are_booked_once(bookings) }
-  claim if result { are_one_at_a_time(bookings) }
-  claim if result { leave_time_to_travel(week, bookings) }
+  proved require are_in_turn(bookings)
+  claim result
+    == (are_booked_once(bookings)
+      and are_one_at_a_time(bookings)
+      and leave_time_to_travel(week, bookings))
 
   for at, b in bookings {
     if not bookings[..at].all(a => are_compatible(week, a, b)) { return false }
@@ -213,8 +225,8 @@ fn are_compatible(week: Week, a: Booking, b: Booking) -> Bool {
 }
 
 fn check_chains(bookings: [Booking]) -> Bool {
-  proved require are_in_order(bookings)
-  claim if result { are_chained(bookings) }
+  proved require are_in_turn(bookings)
+  claim result == are_chained(bookings)
 
   for at in 1..bookings.size {
     (a, b) = (bookings[at - 1], bookings[at])
@@ -238,22 +250,43 @@ fn check_caps(week: Week, bookings: [Booking]) -> Bool {
 }
 
 fn check_breaks(week: Week, bookings: [Booking]) -> Bool {
-  proved require are_in_order(bookings)
-  claim if result { leave_breaks(week, bookings) }
+  proved require are_in_turn(bookings)
+  claim result == leave_breaks(week, bookings)
 
   for at, booking in bookings {
     instructor = week.instructors.get(Int(booking.instructor)) else return false
     first = first_since_break(bookings, at, instructor.breaks.length)
-    if booking.span.end - bookings[first].span.start > instructor.breaks.after { return false }
+    if booking.span.end - bookings[first].span.start > instructor.breaks.after {
+      proof short_gaps_hold_no_break(bookings, first, at, instructor.breaks.length)
+      prove not rests_between(week, bookings, bookings[first], booking)
+      return false
+    }
   }
 
   true
 }
 
+proof fn short_gaps_hold_no_break(bookings: [Booking], first: Int, last: Int, length: Length) {
+  require 0 <= first <= last < bookings.size
+  require every i in first..=last { bookings[i].instructor == bookings[last].instructor }
+  require every i in first..last { bookings[i + 1].span.start < bookings[i].span.end + length }
+  claim not has_break(
+    bookings,
+    bookings[last].instructor,
+    bookings[first].span.end,
+    bookings[last].span.start,
+    length,
+  )
+  decreases last - first
+
+  if first < last { short_gaps_hold_no_break(bookings, first, last - 1, length) }
+}
+
 // Returns the position of the first lesson since the last break before `bookings[at]`.
 fn first_since_break(bookings: [Booking], at: Int, length: Length) -> Int {
-  proved require are_in_order(bookings) and 0 <= at < bookings.size
+  proved require are_in_turn(bookings) and 0 <= at < bookings.size
   claim 0 <= result <= at and bookings[result].instructor == bookings[at].instructor
+  claim every i in result..at { bookings[i + 1].span.start < bookings[i].span.end + length }
   claim every i in 0..result {
     if bookings[i].instructor == bookings[at].instructor {
       has_break(

@@ -1,3 +1,5 @@
+import random
+import ./model
 import ./samples { booking, week_of }
 import ./week { LearnerId, RequestId }
 
@@ -81,4 +83,29 @@ test "midnight isn't a break" {
     (3, "Ann | Mon 23:00-24:00 | Mill | Mill"),
     (4, "Ann | Tue 00:00-01:00 | Mill | Mill"),
   ])
+}
+
+test "a good schedule has to be listed in order" {
+  early = (0, "Ann | Mon 09:00-10:00 | Mill | Mill")
+  late = (3, "Ann | Mon 15:00-16:00 | Mill | Mill")
+  other = (4, "Raj | Mon 09:00-10:00 | Mill | Mill")
+  expect passes([early, late, other])
+  expect not passes([late, early, other]) and not passes([other, early, late])
+}
+
+// The proofs tie the check to `are_kept`, so this tests that `are_kept` says what the spec does.
+test "the check passes just the schedules that the model allows" (seed: u32) {
+  week = model.tiny_week(seed, 12)
+  var rng = random.new(seed), kept = List<Booking>()
+  for id: RequestId, _ in week.requests {
+    var allowed: Booking? = none
+    for choice in rng.sample(model.choices(week, id), 20) {
+      listed = (kept + [choice]).sorted_by(each => (Int(each.instructor), Int(each.span.start)))
+      is_allowed = model.objection(week, kept, choice) is none
+      expect check(week, listed) == is_allowed
+      if is_allowed { allowed = choice }
+    }
+
+    if allowed is some(choice) { kept.push(choice) }
+  }
 }
