@@ -9,13 +9,32 @@ pub data LeftOut { request: RequestId, reason: Reason }
 // `bookings` is in order of instructor and then of time, and `left_out` in the file's order.
 pub data Plan { bookings: List<Booking>, left_out: List<LeftOut> }
 
+// Each request is either booked or reported, exactly once, and nothing else is.
+pub spec fn accounts_for_each_request(week: Week, planned: Plan) -> Bool {
+  named = planned.bookings.map(booking => Int(booking.request))
+    + planned.left_out.map(each => Int(each.request))
+  is_permutation(named, range_list(0, week.requests.size))
+}
+
 // `tries` is how many changes the search may try. With 0, it's first come, first served.
 pub fn plan(week: Week, tries: Int) -> Plan {
-  claim rules.are_kept(week, result.bookings)
+  claim rules.are_kept(week, result.bookings) and rules.are_in_order(result.bookings)
+  claim accounts_for_each_request(week, result)
 
   planned = fill(week, search.best_bookings(week, tries))
   if not rules.check(week, planned.bookings) { panic("the planned schedule breaks a rule") }
+  if not check_requests(week, planned) { panic("the plan loses or repeats a request") }
   planned
+}
+
+fn check_requests(week: Week, planned: Plan) -> Bool {
+  claim result == accounts_for_each_request(week, planned)
+
+  named = planned.bookings.map(booking => Int(booking.request))
+    + planned.left_out.map(each => Int(each.request))
+  requested = List.filled_by(week.requests.size, at => at)
+  prove requested == range_list(0, week.requests.size)
+  named.sorted() == requested
 }
 
 // Adds whatever still fits around `found`. A new booking can give an earlier request a chain to

@@ -1,5 +1,5 @@
 import ./model
-import ./samples { week_of }
+import ./samples { booking, week_of }
 
 test "a request that only fits after a later one is still booked" {
   week = week_of("instructor Ann; break 1h after 9h; manual Mon 09:00-12:00; learner Bo; cap 9h", [
@@ -8,6 +8,24 @@ test "a request that only fits after a later one is still booked" {
     "Bo | 1h | manual | Mon 10:00-11:00 | Park | Pier",
   ])
   expect plan(week, 0).bookings.map(each => Int(each.request)) == [0, 2, 1]
+}
+
+test "a plan has to book or report each request, and only once" {
+  lesson = "Bo | 1h | manual | Mon 09:00-12:00 | Mill | Mill"
+  people = "instructor Ann; break 1h after 9h; manual Mon 09:00-12:00; learner Bo; cap 1h"
+  week = week_of(people, [lesson, lesson])
+  bookings = [booking(week, 0, "Ann | Mon 09:00-10:00 | Mill | Mill")]
+  (reported, passes) = each<(List<Int>, Bool)>(
+    ([1], true),
+    ([], false),
+    ([0], false),
+    ([0, 1], false),
+    ([1, 1], false),
+    ([1, 2], false),
+  )
+  left_out = reported.map(number => LeftOut { request: RequestId(number), reason: :over_cap })
+  expect check_requests(week, Plan { bookings, left_out }) == passes
+  expect not check_requests(week, Plan { bookings: [], left_out: [] })
 }
 
 // Checks a plan against the model: its bookings, its reasons, and that it covers each request once.
