@@ -1,4 +1,4 @@
-import ./model
+import ./drawn
 import ./rules
 import ./samples { week_of }
 
@@ -52,7 +52,7 @@ test "orders that can't be timed change nothing" {
 }
 
 test "whatever orders are tried, the longest chains keep the rules" (seed: u32) {
-  var week = model.tiny_week(seed, 8), rng = random.new(seed)
+  var week = drawn.tiny_week(seed, 8), rng = random.new(seed)
   for edit learner in week.learners { learner.cap = times.minutes_per_week }
   var draft = Draft(week)
   for _ in 0..40 {

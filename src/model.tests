@@ -1,56 +1,10 @@
 // A slow, plain model of the spec, which goes minute by minute and shares no code with the program.
-// It's only quick enough for the weeks that `tiny_week` makes.
-import random
+// `most_minutes` is only quick enough for the weeks that `drawn.tiny_week` makes.
 import ./diaries { Reason }
 import ./times { Span }
-import ./week {
-  Booking, BreakRule, Instructor, InstructorId, Learner, LearnerId, PlaceId, Request, RequestId,
-  Shift, Transmission, Week,
-}
+import ./week { Booking, BreakRule, InstructorId, RequestId, Week }
 
-const midnight = 24 * 60
-const opening = midnight - 12
-const closing = midnight + 6
-
-// A crowded week whose lessons last a few minutes, all around the end of Monday.
-pub fn tiny_week(seed: Int, request_count: Size) -> Week {
-  var rng = random.new(seed)
-  instructors = List.filled_by(rng.between(1, 2), number => {
-    shifts = List.filled_by(rng.between(1, 4), _ => {
-      Shift { span: some_span(edit rng), car: some_car(edit rng) }
-    })
-
-    breaks = BreakRule { length: rng.between(1, 3), after: rng.between(2, 6) }
-    Instructor { name: "I{number}", shifts, breaks }
-  })
-
-  learners = List.filled_by(3, number => Learner { name: "L{number}", cap: rng.between(1, 9) })
-  requests = List.filled_by(request_count, line => Request {
-    line,
-    learner: LearnerId(rng.below(3)),
-    length: rng.between(1, 3),
-    car: some_car(edit rng),
-    times: List.filled_by(rng.between(1, 2), _ => some_span(edit rng)),
-    pickups: some_places(edit rng),
-    dropoffs: some_places(edit rng),
-  })
-
-  Week { instructors, learners, requests, places: ["A", "B", "C"], travel: rng.between(1, 3) }
-}
-
-fn some_span(edit rng: random.Rng) -> Span {
-  (from, until) = if rng.chance(0.75) { (opening, midnight) } else { (midnight, closing) }
-  start = max(from, rng.between(from - 6, until - 1))
-  Span { start, end: min(until, rng.between(start + 1, until + 6)) }
-}
-
-fn some_car(edit rng: random.Rng) -> Transmission {
-  if rng.chance(0.8) { :manual } else { :automatic }
-}
-
-fn some_places(edit rng: random.Rng) -> List<PlaceId> {
-  rng.sample([PlaceId(0), PlaceId(1), PlaceId(2)], rng.between(1, 2))
-}
+const day_length = 24 * 60
 
 fn is_during(booking: Booking, minute: Int) -> Bool {
   booking.span.start <= minute < booking.span.end
@@ -63,10 +17,14 @@ fn is_inside(inner: Span, outer: Span) -> Bool {
 // Every booking that has the request's length, times and places, whether or not it keeps the rules.
 pub fn choices(week: Week, id: RequestId) -> List<Booking> {
   request = week.requests[id]
+  var starts = Set<Int>()
+  for time in request.times {
+    for start in time.start..=time.end - request.length { starts.add(start) }
+  }
+
   var found = List<Booking>()
-  for start in opening..closing {
+  for start in starts {
     end = start + request.length
-    if not request.times.any(time => time.start <= start and end <= time.end) { continue }
     for instructor: InstructorId, _ in week.instructors {
       for pickup in request.pickups {
         for dropoff in request.dropoffs {
@@ -91,16 +49,20 @@ pub fn choices(week: Week, id: RequestId) -> List<Booking> {
 pub fn objection(week: Week, others: [Booking], added: Booking) -> Reason? {
   request = week.requests[added.request]
   instructor = week.instructors[added.instructor]
-  everything = (others + [added]).sorted_by(each => each.span.start)
-  taught = everything.filter(each => each.instructor == added.instructor)
-  taken = everything.filter(each => each.learner == added.learner)
-  shifts = instructor.shifts.filter(shift => shift.car == request.car)
-  cap = week.learners[added.learner].cap
+  if not instructor.shifts.any(shift => shift.car == request.car) { return :no_car }
+  if not instructor.shifts.any(
+    shift => shift.car == request.car and is_inside(added.span, shift.span)
+  ) {
+    return :no_shared_hours
+  }
 
-  if shifts.is_empty() { return :no_car }
-  if not shifts.any(shift => is_inside(added.span, shift.span)) { return :no_shared_hours }
   if request.length > instructor.breaks.after { return :too_long }
+
+  taken = in_order(others.filter(each => each.learner == added.learner) + [added])
+  cap = week.learners[added.learner].cap
   if taken.sum(each => week.requests[each.request].length) > cap { return :over_cap }
+
+  taught = in_order(others.filter(each => each.instructor == added.instructor) + [added])
   if has_clash(taught) { return :instructors_busy }
   if has_broken_chain(taught) { return :no_chain }
   if has_clash(taken) or has_rush(taken, week.travel) { return :learner_busy }
@@ -108,32 +70,34 @@ pub fn objection(week: Week, others: [Booking], added: Booking) -> Reason? {
   none
 }
 
+fn in_order(bookings: [Booking]) -> List<Booking> { bookings.sorted_by(each => each.span.start) }
+
+// Two lessons that share any minute share the first minute of one of them.
 fn has_clash(bookings: [Booking]) -> Bool {
-  any minute in opening..closing { bookings.count(each => is_during(each, minute)) > 1 }
+  bookings.any(one => bookings.count(each => is_during(each, one.span.start)) > 1)
 }
 
-fn has_broken_chain(in_order: [Booking]) -> Bool {
-  any at in 1..in_order.size {
-    (a, b) = (in_order[at - 1], in_order[at])
-    (a.span.start < midnight) == (b.span.start < midnight) and a.dropoff != b.pickup
+fn has_broken_chain(sorted: [Booking]) -> Bool {
+  any at in 1..sorted.size {
+    (a, b) = (sorted[at - 1], sorted[at])
+    a.span.start / day_length == b.span.start / day_length and a.dropoff != b.pickup
   }
 }
 
-fn has_rush(in_order: [Booking], travel: Int) -> Bool {
-  any at, b in in_order {
-    in_order[..at].any(a => a.dropoff != b.pickup and b.span.start - a.span.end < travel)
+fn has_rush(sorted: [Booking], travel: Int) -> Bool {
+  any at, b in sorted {
+    sorted[..at].any(a => a.dropoff != b.pickup and b.span.start - a.span.end < travel)
   }
 }
 
-fn is_overworked(bookings: [Booking], rule: BreakRule) -> Bool {
+fn is_overworked(sorted: [Booking], rule: BreakRule) -> Bool {
   var worked = 0, idle = Int(rule.length)
-  for minute in opening..closing {
-    if bookings.any(each => is_during(each, minute)) {
+  for at, booking in sorted {
+    if at > 0 { idle = booking.span.start - sorted[at - 1].span.end }
+    for _ in booking.span.start..booking.span.end {
       worked = if idle >= rule.length { 1 } else { worked + idle + 1 }
       idle = 0
       if worked > rule.after { return true }
-    } else {
-      idle += 1
     }
   }
 

@@ -1,8 +1,9 @@
+import ./drawn
 import ./model
 import ./rules
 
 test "after any moves, the longest chains keep every rule" (seed: u32) {
-  week = model.tiny_week(seed, 8)
+  week = each(drawn.tiny_week(seed, 8), drawn.ordinary_week(seed, 12))
   var draft = Draft(week), rng = random.new(seed)
   moves = Moves(week, draft)
   if moves.bookable.is_empty() { return }
@@ -13,7 +14,7 @@ test "after any moves, the longest chains keep every rule" (seed: u32) {
 }
 
 test "a request is bookable if it would fit into an empty week" (seed: u32) {
-  week = model.tiny_week(seed, 8)
+  week = each(drawn.tiny_week(seed, 8), drawn.ordinary_week(seed, 12))
   bookable = Moves(week, Draft(week)).bookable
   for id: RequestId, _ in week.requests {
     expect bookable.has(id) == (model.reason(week, [], id) is none)

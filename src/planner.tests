@@ -1,3 +1,4 @@
+import ./drawn
 import ./model
 import ./samples { booking, week_of }
 
@@ -45,7 +46,7 @@ fn expect_sound(week: Week, planned: Plan) {
 }
 
 test "a plan keeps the rules, and nothing is left out without a true reason" (seed: u32) {
-  week = model.tiny_week(seed, Int(seed) % 13)
+  week = drawn.tiny_week(seed, Int(seed) % 13, day: Int(seed) / 13 % 6)
   expect_sound(week, plan(week, 0))
   expect_sound(week, plan(week, 300))
 }
@@ -53,10 +54,33 @@ test "a plan keeps the rules, and nothing is left out without a true reason" (se
 test "the tiny weeks reach every reason" {
   var seen = Set<Reason>()
   for seed in 0..200 {
-    for each in plan(model.tiny_week(seed, 12), 0).left_out { seen.add(each.reason) }
+    for each in plan(drawn.tiny_week(seed, 12), 0).left_out { seen.add(each.reason) }
   }
 
   expect seen == Set.of(Reason.all)
+}
+
+test "a plan for ordinary hours is sound, on any days of the week" (seed: u32) {
+  set_time_limit(120s)
+  week = drawn.ordinary_week(seed, Int(seed) % 31)
+  expect_sound(week, plan(week, 0))
+  expect_sound(week, plan(week, 1000))
+}
+
+test "full weeks are sound too, and reach every reason on every day" {
+  set_time_limit(120s)
+  var seen = Set<(Int, Reason)>()
+  for seed in 0..400 {
+    week = drawn.ordinary_week(seed, 30)
+    planned = plan(week, 1000)
+    expect_sound(week, planned)
+    for each in planned.left_out {
+      [day] = Set.of(week.requests[each.request].times.map(time => time.day())).keys() else continue
+      seen.add((day, each.reason))
+    }
+  }
+
+  expect seen.size == 7 * Reason.all.size
 }
 
 test "an early request gives way to a chain with more time" {
@@ -76,7 +100,7 @@ test "tiny weeks get as much lesson time as trying every schedule finds" {
   set_time_limit(120s)
   var missed = List<Int>()
   for seed in 0..200 {
-    week = model.tiny_week(seed, 5)
+    week = drawn.tiny_week(seed, 5)
     minutes = plan(week, 20_000).bookings.sum(each => each.span.minutes())
     if minutes != model.most_minutes(week) { missed.push(seed) }
   }

@@ -1,4 +1,5 @@
 import random
+import ./drawn
 import ./model
 import ./samples { booking, week_of }
 import ./week { LearnerId, RequestId }
@@ -95,7 +96,7 @@ test "a good schedule has to be listed in order" {
 
 // The proofs tie the check to `are_kept`, so this tests that `are_kept` says what the spec does.
 test "the check passes just the schedules that the model allows" (seed: u32) {
-  week = model.tiny_week(seed, 12)
+  week = each(drawn.tiny_week(seed, 12, day: Int(seed) % 6), drawn.ordinary_week(seed, 20))
   var rng = random.new(seed), kept = List<Booking>()
   for id: RequestId, _ in week.requests {
     var allowed: Booking? = none
