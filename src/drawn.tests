@@ -52,9 +52,11 @@ pub fn ordinary_week(seed: Int, request_count: Size) -> Week {
   first_day = rng.below(7)
   days = List.filled_by(rng.between(1, 3), offset => (first_day + offset) % 7)
   instructors = List.filled_by(rng.between(1, 5), number => {
-    shifts = List.filled_by(rng.between(0, 6), _ => {
-      Shift { span: some_hours(days, 9 * 60, edit rng), car: some_car(edit rng) }
-    })
+    var shifts = List<Shift>()
+    for _ in 0..rng.between(0, 6) {
+      car = some_car(edit rng)
+      for span in some_hours(days, 9 * 60, edit rng) { shifts.push(Shift { span, car }) }
+    }
 
     breaks = BreakRule { length: roughly(15, 60, edit rng), after: roughly(90, 240, edit rng) }
     Instructor { name: "Instructor {number}", shifts, breaks }
@@ -69,7 +71,9 @@ pub fn ordinary_week(seed: Int, request_count: Size) -> Week {
     learner: LearnerId(rng.below(learners.size)),
     length: roughly(30, if rng.chance(0.7) { 90 } else { 150 }, edit rng),
     car: some_car(edit rng),
-    times: List.filled_by(rng.between(1, 3), _ => some_hours(days, 4 * 60, edit rng)),
+    times: List
+      .filled_by(rng.between(1, 3), _ => some_hours(days, 4 * 60, edit rng))
+      .flat_map(each => each),
     pickups: some_places(edit rng),
     dropoffs: some_places(edit rng),
   })
@@ -85,8 +89,9 @@ fn roughly(low: Int, high: Int, edit rng: random.Rng) -> Int {
   if rng.chance(0.8) { quarter } else { max(0, quarter + rng.between(-1, 1)) }
 }
 
-// Usually in the daytime of one of `days`, but sometimes on any day, or at one end of a day.
-fn some_hours(days: [Int], longest: Int, edit rng: random.Rng) -> Span {
+// Usually in the daytime of one of `days`, but sometimes on any day, or at one end of a day. Now
+// and then, the same hours go on for more days.
+fn some_hours(days: [Int], longest: Int, edit rng: random.Rng) -> List<Span> {
   day = if rng.chance(0.9) { days[rng.below(days.size)] } else { rng.below(7) }
   length = roughly(longest / 4, longest, edit rng)
   start = match rng.below(10) {
@@ -95,7 +100,10 @@ fn some_hours(days: [Int], longest: Int, edit rng: random.Rng) -> Span {
     else => roughly(8 * 60, 19 * 60 - length, edit rng)
   }
 
-  Span { start: day * day_length + start, end: day * day_length + start + length }
+  List.filled_by(if rng.chance(0.9) { 1 } else { rng.between(1, 7 - day) }, offset => {
+    midnight = (day + offset) * day_length
+    Span { start: midnight + start, end: midnight + start + length }
+  })
 }
 
 fn some_car(edit rng: random.Rng) -> Transmission {

@@ -70,7 +70,7 @@ test "a plan for ordinary hours is sound, on any days of the week" (seed: u32) {
 test "full weeks are sound too, and reach every reason on every day" {
   set_time_limit(120s)
   var seen = Set<(Int, Reason)>()
-  for seed in 0..400 {
+  for seed in 0..800 {
     week = drawn.ordinary_week(seed, 30)
     planned = plan(week, 1000)
     expect_sound(week, planned)

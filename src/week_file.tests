@@ -1,4 +1,6 @@
 import ./blocks { Mistake }
+import ./drawn
+import ./written
 
 const sample = """
   lesson bo
@@ -54,6 +56,27 @@ test "every part of a file is read" {
 
 test "an empty file is an empty week, with the default travel time" {
   expect parse("") == Week { instructors: [], learners: [], requests: [], places: [], travel: 15 }
+}
+
+// Places are numbered as they're first seen, so this numbers them as `known` does.
+fn with_places(take week: Week, known: [Text]) -> Week {
+  numbers = week.places.map(name => {
+    PlaceId(known.find_where(each => each.equals_no_case_ascii(name)) else panic("a known place"))
+  })
+
+  for edit request in week.requests {
+    request.pickups = request.pickups.map(place => numbers[Int(place)]).sorted()
+    request.dropoffs = request.dropoffs.map(place => numbers[Int(place)]).sorted()
+  }
+
+  week.places = known
+  week
+}
+
+test "a week is read back, however it's written" (seed: u32) {
+  week = each(drawn.tiny_week(seed, 8, day: Int(seed) % 6), drawn.ordinary_week(seed, 8))
+  file = written.file(week, seed)
+  expect with_places(parse(file.text), week.places) == with_places(file.meaning, week.places)
 }
 
 // Returns the mistake that's reported after one edit of the sample.
