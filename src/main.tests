@@ -1,5 +1,9 @@
 // These tests run the real main on a simulated machine.
 import server/scenarios { CommandResult, run_command, start_command }
+import ./drawn
+import ./printed
+import ./week { Week }
+import ./written
 
 // Runs a test's commands on a machine that has a file called "week".
 fn with_week(contents: Str, scene: fn()) {
@@ -43,6 +47,27 @@ test "a week is planned from a file or standard input" with scenarios {
     expect run_command("-", input: "")
       == CommandResult { stdout: "Booked 0 of 0 lessons, 0m of 0m.\n" }
   })
+}
+
+// Takes a week from the file's text to the printed text, and holds that against the rules.
+fn expect_sound_output(week: Week, seed: Int, effort: Int) {
+  file = written.file(week, seed)
+  with_week(file.text, () => {
+    run = run_command("week --effort {effort}")
+    expect run.exit_code == 0 and run.stderr == ""
+    printed.expect_sound(file.meaning, run.stdout)
+  })
+}
+
+test "what's printed keeps the rules, and accounts for every request" (seed: u32) with scenarios {
+  set_time_limit(120s)
+  expect_sound_output(drawn.ordinary_week(seed, 30 - Int(seed) % 31), seed, effort: 0)
+  expect_sound_output(drawn.tiny_week(seed, 12, day: Int(seed) % 6), seed, effort: 0)
+}
+
+test "what's printed after a search is sound too" (seed: u32) with scenarios {
+  set_time_limit(120s)
+  expect_sound_output(drawn.ordinary_week(seed, 30), seed, effort: 1)
 }
 
 test "a mistake in the file is reported with its line, and nothing is planned" with scenarios {
