@@ -2,6 +2,8 @@
 # Tests the output and exit codes of the built program, $PROGRAM. It runs in an empty folder.
 set -eu
 
+audit=$(dirname "$0")/audit.awk
+
 # Runs a command, saves what it prints in the files out and err, and checks its exit code.
 expect_exit() {
   expected_code=$1
@@ -38,8 +40,11 @@ awk 'BEGIN {
 }' > short
 expect_exit 0 "$PROGRAM" short --effort 1
 expect_text out 'Booked 660 of 1,000 lessons'
+awk -f "$audit" short out
 
 # README.md's example.
-expect_exit 0 "$PROGRAM" "$(dirname "$0")/../examples/week.txt"
+example=$(dirname "$0")/../examples/week.txt
+expect_exit 0 "$PROGRAM" "$example"
+awk -f "$audit" "$example" out
 expect_text out '  14:00-15:00  Ed       manual  Station -> Mill Lane'
 expect_text out 'Booked 7 of 10 lessons, 11h of 14h.'
