@@ -1,19 +1,7 @@
 // Finds room for one more lesson without moving any other, or says exactly why there's none.
+import ./reasons { Reason }
 import ./times { Span }
 import ./week { Booking, BreakRule, InstructorId, LearnerId, PlaceId, RequestId, Week }
-
-// Why a lesson doesn't fit. Each is tested only once those above it have been passed, and the
-// reason for a lesson is the furthest that any instructor and time got.
-pub type Reason =
-  | times_too_short
-  | no_car
-  | no_shared_hours
-  | too_long
-  | over_cap
-  | instructors_busy
-  | no_chain
-  | learner_busy
-  | needs_break
 
 fn further(a: Reason, b: Reason) -> Reason {
   if Int(a) < Int(b) { b } else { a }

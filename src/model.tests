@@ -1,6 +1,6 @@
 // A slow, plain model of the spec, which goes minute by minute and shares no code with the program.
 // `most_minutes` is only quick enough for the weeks that `drawn.tiny_week` makes.
-import ./diaries { Reason }
+import ./reasons { Reason }
 import ./times { Span }
 import ./week { Booking, BreakRule, InstructorId, RequestId, Week }
 

@@ -1,5 +1,6 @@
 // Plans a week: which lessons are booked, and why each of the others isn't.
-import ./diaries { Diaries, Reason }
+import ./diaries { Diaries }
+import ./reasons { Reason }
 import ./rules
 import ./search
 import ./week { Booking, RequestId, Week }

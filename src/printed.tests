@@ -1,7 +1,7 @@
 // Reads a printed plan as the manager would, and holds every line of it against the week and the
 // model. It shares no code with the program's report.
-import ./diaries { Reason }
 import ./model
+import ./reasons { Reason }
 import ./times { Span }
 import ./week { Booking, InstructorId, LearnerId, PlaceId, RequestId, Transmission, Week }
 import ./written { clock, day_names }

@@ -1,4 +1,4 @@
-import ./diaries { Reason }
+import ./reasons { Reason }
 import ./samples { booking, week_of }
 import ./week { RequestId }
 

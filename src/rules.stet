@@ -74,13 +74,15 @@ pub spec fn is_next_that_day(bookings: [Booking], a: Booking, b: Booking) -> Boo
 }
 
 pub spec fn are_within_caps(week: Week, bookings: [Booking]) -> Bool {
-  every number, learner in week.learners {
-    bookings.sum(each => if Int(each.learner) == number {
-      each.span.end - each.span.start
-    } else {
-      0
-    }) <= learner.cap
-  }
+  every number, learner in week.learners { minutes_for(bookings, number) <= learner.cap }
+}
+
+pub spec fn minutes_for(bookings: [Booking], learner: Int) -> Int {
+  bookings.sum(each => if Int(each.learner) == learner {
+    each.span.end - each.span.start
+  } else {
+    0
+  })
 }
 
 pub spec fn leave_breaks(week: Week, bookings: [Booking]) -> Bool {
