@@ -1,5 +1,8 @@
 // Finds room for one more lesson without moving any other, or says exactly why there's none.
+part proofs/diaries
+
 import ./reasons { Reason }
+import ./rules
 import ./times { Span }
 import ./week { Booking, BreakRule, InstructorId, LearnerId, PlaceId, RequestId, Week }
 
@@ -8,9 +11,26 @@ fn further(a: Reason, b: Reason) -> Reason {
 }
 
 pub type Diaries {
-  by_instructor: SideTable<InstructorId, List<Booking>>,  // Each list is in order of time.
+  by_instructor: SideTable<InstructorId, List<Booking>>,
   by_learner: SideTable<LearnerId, List<Booking>>,
 }
+  claim every who, diary in @by_instructor.items { is_diary(diary, who) }
+
+  // Each learner's list agrees with the instructors' lists.
+  claim every learner, taken in @by_learner.items {
+    every booking in taken {
+      Int(booking.learner) == learner
+        and Int(booking.instructor) < @by_instructor.items.size
+        and @by_instructor.items[Int(booking.instructor)].has(booking)
+    }
+  }
+  claim every learner, taken in @by_learner.items {
+    taken.sum(booking => booking.span.end - booking.span.start)
+      == @by_instructor.items.sum(diary => rules.minutes_for(diary, learner))
+  }
+
+// All the bookings, as proofs see them.
+pub spec fn Diaries.listed(self) -> [Booking] { @by_instructor.items.flat_map(diary => diary) }
 
 pub fn Diaries.new(week: Week) -> Diaries {
   Diaries {
@@ -25,8 +45,12 @@ pub fn Diaries.add(edit self, booking: Booking) {
   @by_learner[booking.learner].push(booking)
 }
 
-// Returns the bookings in order of instructor, and then of time.
-pub fn Diaries.bookings(self) -> List<Booking> { @by_instructor.items.flat_map(diary => diary) }
+pub fn Diaries.bookings(self) -> List<Booking> {
+  claim result == @listed() and rules.are_in_order(result)
+
+  proof diaries_join_in_order(@by_instructor.items)
+  @by_instructor.items.flat_map(diary => diary)
+}
 
 // Returns the first booking that keeps every rule, or fails with a Reason.
 pub fn Diaries.find_room(self, week: Week, id: RequestId) -> Booking {
