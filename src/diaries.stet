@@ -4,7 +4,9 @@ part proofs/diaries
 import ./reasons { Reason }
 import ./rules
 import ./times { Span }
-import ./week { Booking, BreakRule, InstructorId, LearnerId, PlaceId, RequestId, Week }
+import ./week {
+  Booking, BreakRule, InstructorId, LearnerId, PlaceId, Request, RequestId, Shift, Week,
+}
 
 fn further(a: Reason, b: Reason) -> Reason {
   if Int(a) < Int(b) { b } else { a }
@@ -30,7 +32,10 @@ pub type Diaries {
   }
 
 // All the bookings, as proofs see them.
-pub spec fn Diaries.listed(self) -> [Booking] { @by_instructor.items.flat_map(diary => diary) }
+pub spec fn Diaries.listed(self) -> [Booking] {
+  opaque
+  @by_instructor.items.flat_map(diary => diary)
+}
 
 pub fn Diaries.new(week: Week) -> Diaries {
   Diaries {
@@ -54,15 +59,50 @@ pub fn Diaries.bookings(self) -> List<Booking> {
 
 // Returns the first booking that keeps every rule, or fails with a Reason.
 pub fn Diaries.find_room(self, week: Week, id: RequestId) -> Booking {
+  claim if fails reason { reasons.is_true(week, @listed(), id, reason) }
+
   request = week.requests[id]
   if request.times.all(time => time.minutes() < request.length) { fail Reason.times_too_short }
 
   var reason = Reason.no_car
+  spec all = @listed()
   for who: InstructorId, instructor in week.instructors {
-    for shift in instructor.shifts {
+    invariant is_on_right_side_of_cap(week, all, request, reason)
+    invariant every other in 0..Int(who) {
+      every shift in week.instructors[InstructorId(other)].shifts {
+        explains_shift(week, all, id, other, shift, reason)
+      }
+    }
+
+    for shifts_done, shift in instructor.shifts {
+      invariant is_on_right_side_of_cap(week, all, request, reason)
+      invariant every other in 0..Int(who) {
+        every each in week.instructors[InstructorId(other)].shifts {
+          explains_shift(week, all, id, other, each, reason)
+        }
+      }
+
+      invariant every each in instructor.shifts[..shifts_done] {
+        explains_shift(week, all, id, Int(who), each, reason)
+      }
+
       if shift.car != request.car { continue }
       reason = further(reason, :no_shared_hours)
-      for time in request.times {
+      spec before = reason
+      for times_done, time in request.times {
+        invariant is_on_right_side_of_cap(week, all, request, reason) and Int(before) <= Int(reason)
+        invariant every each in request.times[..times_done] {
+          explains(
+            week,
+            all,
+            id,
+            Int(who),
+            max(shift.span.start, each.start),
+            min(shift.span.end, each.end),
+            reason,
+          )
+        }
+
         hours = shift.span.overlap(time) else continue
         if hours.minutes() < request.length { continue }
         return @find_in_hours(week, id, who, hours) catch obstacle {
@@ -84,7 +124,13 @@ fn Diaries.find_in_hours(
   who: InstructorId,
   hours: Span,
 ) -> Booking {
+  claim if fails reason {
+    is_on_right_side_of_cap(week, @listed(), week.requests[id], reason)
+      and explains(week, @listed(), id, Int(who), hours.start, hours.end, reason)
+  }
+
   request = week.requests[id]
+  proof lists_agree(self, who, request.learner)
   if request.length > week.instructors[who].breaks.after { fail Reason.too_long }
   booked = @by_learner[request.learner].sum(booking => booking.span.minutes())
   if booked + request.length > week.learners[request.learner].cap { fail Reason.over_cap }
@@ -92,6 +138,17 @@ fn Diaries.find_in_hours(
   diary = @by_instructor[who]
   var reason = Reason.instructors_busy
   for at in 0..=diary.size {
+    invariant Int(reason) >= Int(Reason.instructors_busy)
+    invariant every added: Booking {
+      if reasons.is_for(week, id, added)
+          and added.instructor == who
+          and hours.start <= added.span.start
+          and added.span.end <= hours.end
+          and (at > diary.size or (at > 0 and added.span.start < diary[at - 1].span.start)) {
+        reasons.is_stopped(week, @listed(), added, reason)
+      }
+    }
+
     gap = Gap { instructor: who, earlier: diary[..at], later: diary[at..] }
     free = gap.within(hours) else continue
     if free.minutes() < request.length { continue }
@@ -115,13 +172,19 @@ fn Gap.within(self, hours: Span) -> Span? {
 
 // How long the instructor would work without a break, with a lesson in this gap.
 fn Gap.work_around(self, lesson: Span, rule: BreakRule) -> Int {
+  claim @has_stretch(lesson, result, rule.length)
+
   var start = lesson.start, end = lesson.end
   for booking in reverse @earlier {
+    invariant @is_stretch(lesson, start, end, rule.length)
+
     if start - booking.span.end >= rule.length { break }
     start = booking.span.start
   }
 
   for booking in @later {
+    invariant @is_stretch(lesson, start, end, rule.length)
+
     if booking.span.start - end >= rule.length { break }
     end = booking.span.end
   }
@@ -131,7 +194,16 @@ fn Gap.work_around(self, lesson: Span, rule: BreakRule) -> Int {
 
 // Looks in `free`, which is a part of the gap that's long enough.
 fn Diaries.find_in_gap(self, week: Week, id: RequestId, gap: Gap, free: Span) -> Booking {
+  proved require gap.is_in(@listed())
+  proved require every other in gap.earlier.last_items(1) { other.span.end <= free.start }
+  proved require every other in gap.later.first_items(1) { free.end <= other.span.start }
+  claim if fails reason {
+    Int(reason) >= Int(Reason.no_chain)
+      and explains(week, @listed(), id, Int(gap.instructor), free.start, free.end, reason)
+  }
+
   request = week.requests[id]
+  proof lists_agree(self, gap.instructor, request.learner)
   pickups = request.pickups.filter(place => {
     gap.earlier.last_items(1).all(last => last.span.day() != free.day() or last.dropoff == place)
   })
@@ -140,12 +212,35 @@ fn Diaries.find_in_gap(self, week: Week, id: RequestId, gap: Gap, free: Span) ->
     gap.later.first_items(1).all(next => next.span.day() != free.day() or next.pickup == place)
   })
 
+  prove every added: Booking {
+    if reasons.is_for(week, id, added)
+        and added.instructor == gap.instructor
+        and free.start <= added.span.start
+        and added.span.end <= free.end {
+      (pickups.has(added.pickup) and dropoffs.has(added.dropoff))
+        or reasons.breaks_chain(@listed(), added)
+    }
+  } by {
+    neighbors_are_next(gap, @listed(), added)
+  }
+
   if pickups.is_empty() or dropoffs.is_empty() { fail Reason.no_chain }
 
   others = @by_learner[request.learner]
   rule = week.instructors[gap.instructor].breaks
   var reason = Reason.learner_busy
   for start in free.start..=free.end - request.length {
+    invariant Int(reason) >= Int(Reason.learner_busy)
+    invariant explains(
+      week,
+      @listed(),
+      id,
+      Int(gap.instructor),
+      free.start,
+      start + request.length - 1,
+      reason,
+    )
+
     span = Span { start, end: start + request.length }
     pickup = pickups.first_where(place => can_arrive(week, others, span, place)) else continue
     dropoff = dropoffs.first_where(place => can_go_on(week, others, span, place)) else continue
@@ -158,6 +253,14 @@ fn Diaries.find_in_gap(self, week: Week, id: RequestId, gap: Gap, free: Span) ->
         pickup,
         dropoff,
       }
+    }
+
+    prove every added: Booking {
+      if added.instructor == gap.instructor and added.span == span {
+        not rules.leave_breaks(week, @listed() + [added])
+      }
+    } by {
+      a_long_stretch_breaks_the_rule(week, gap, @listed(), added, gap.work_around(span, rule))
     }
 
     reason = :needs_break

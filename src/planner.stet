@@ -17,14 +17,28 @@ pub spec fn accounts_for_each_request(week: Week, planned: Plan) -> Bool {
   is_permutation(named, range_list(0, week.requests.size))
 }
 
+pub spec fn has_true_reasons(week: Week, planned: Plan) -> Bool {
+  every each in planned.left_out {
+    reasons.is_true(week, planned.bookings, each.request, each.reason)
+  }
+}
+
 // `tries` is how many changes the search may try. With 0, it's first come, first served.
 pub fn plan(week: Week, tries: Int) -> Plan {
   claim rules.are_kept(week, result.bookings) and rules.are_in_order(result.bookings)
   claim accounts_for_each_request(week, result)
+  claim has_true_reasons(week, result)
+  claim every each in result.left_out { reasons.has_no_room(week, result.bookings, each.request) }
 
   planned = fill(week, search.best_bookings(week, tries))
   if not rules.check(week, planned.bookings) { panic("the planned schedule breaks a rule") }
   if not check_requests(week, planned) { panic("the plan loses or repeats a request") }
+  prove every each in planned.left_out {
+    reasons.has_no_room(week, planned.bookings, each.request)
+  } by {
+    reasons.a_true_reason_leaves_no_room(week, planned.bookings, each.request, each.reason)
+  }
+
   planned
 }
 
@@ -42,6 +56,8 @@ fn check_requests(week: Week, planned: Plan) -> Bool {
 // join, so this goes round until a pass books nothing. The reasons from that last pass are then
 // true of the finished schedule.
 fn fill(week: Week, found: [Booking]) -> Plan {
+  claim rules.are_in_order(result.bookings) and has_true_reasons(week, result)
+
   var diaries = Diaries(week)
   for booking in found { diaries.add(booking) }
   booked = Set.of(found.map(booking => booking.request))
@@ -49,7 +65,14 @@ fn fill(week: Week, found: [Booking]) -> Plan {
   waiting.retain(request => not booked.has(request))
   loop {
     var left_out = List<LeftOut>()
-    for request in waiting {
+    for tried, request in waiting {
+      invariant left_out.size <= tried
+      invariant if left_out.size == tried {
+        every each in left_out {
+          reasons.is_true(week, diaries.listed(), each.request, each.reason)
+        }
+      }
+
       booking = diaries.find_room(week, request) catch reason {
         left_out.push(LeftOut { request, reason })
         continue
