@@ -67,24 +67,9 @@ pub fn Diaries.find_room(self, week: Week, id: RequestId) -> Booking {
   var reason = Reason.no_car
   spec all = @listed()
   for who: InstructorId, instructor in week.instructors {
-    invariant is_on_right_side_of_cap(week, all, request, reason)
-    invariant every other in 0..Int(who) {
-      every shift in week.instructors[InstructorId(other)].shifts {
-        explains_shift(week, all, id, other, shift, reason)
-      }
-    }
-
     for shifts_done, shift in instructor.shifts {
       invariant is_on_right_side_of_cap(week, all, request, reason)
-      invariant every other in 0..Int(who) {
-        every each in week.instructors[InstructorId(other)].shifts {
-          explains_shift(week, all, id, other, each, reason)
-        }
-      }
-
-      invariant every each in instructor.shifts[..shifts_done] {
-        explains_shift(week, all, id, Int(who), each, reason)
-      }
+      invariant explains_earlier(week, all, id, Int(who), shifts_done, reason)
 
       if shift.car != request.car { continue }
       reason = further(reason, :no_shared_hours)
@@ -92,15 +77,7 @@ pub fn Diaries.find_room(self, week: Week, id: RequestId) -> Booking {
       for times_done, time in request.times {
         invariant is_on_right_side_of_cap(week, all, request, reason) and Int(before) <= Int(reason)
         invariant every each in request.times[..times_done] {
-          explains(
-            week,
-            all,
-            id,
-            Int(who),
-            max(shift.span.start, each.start),
-            min(shift.span.end, each.end),
-            reason,
-          )
+          explains_shared(week, all, id, Int(who), shift.span, each, reason)
         }
 
         hours = shift.span.overlap(time) else continue
@@ -139,11 +116,10 @@ fn Diaries.find_in_hours(
   var reason = Reason.instructors_busy
   for at in 0..=diary.size {
     invariant Int(reason) >= Int(Reason.instructors_busy)
+
+    // A lesson that starts before the previous booking does was tried in an earlier gap.
     invariant every added: Booking {
-      if reasons.is_for(week, id, added)
-          and added.instructor == who
-          and hours.start <= added.span.start
-          and added.span.end <= hours.end
+      if is_inside(week, id, added, Int(who), hours.start, hours.end)
           and (at > diary.size or (at > 0 and added.span.start < diary[at - 1].span.start)) {
         reasons.is_stopped(week, @listed(), added, reason)
       }
@@ -176,6 +152,7 @@ fn Gap.work_around(self, lesson: Span, rule: BreakRule) -> Int {
 
   var start = lesson.start, end = lesson.end
   for booking in reverse @earlier {
+    // Both loops grow a stretch of work that has no break in it.
     invariant @is_stretch(lesson, start, end, rule.length)
 
     if start - booking.span.end >= rule.length { break }
@@ -213,10 +190,7 @@ fn Diaries.find_in_gap(self, week: Week, id: RequestId, gap: Gap, free: Span) ->
   })
 
   prove every added: Booking {
-    if reasons.is_for(week, id, added)
-        and added.instructor == gap.instructor
-        and free.start <= added.span.start
-        and added.span.end <= free.end {
+    if is_inside(week, id, added, Int(gap.instructor), free.start, free.end) {
       (pickups.has(added.pickup) and dropoffs.has(added.dropoff))
         or reasons.breaks_chain(@listed(), added)
     }

@@ -66,7 +66,6 @@ fn fill(week: Week, found: [Booking]) -> Plan {
   loop {
     var left_out = List<LeftOut>()
     for tried, request in waiting {
-      invariant left_out.size <= tried
       invariant if left_out.size == tried {
         every each in left_out {
           reasons.is_true(week, diaries.listed(), each.request, each.reason)

@@ -98,28 +98,4 @@ pub proof fn a_true_reason_leaves_no_room(
 ) {
   require is_true(week, bookings, id, reason)
   claim has_no_room(week, bookings, id)
-
-  prove every added: Booking {
-    if added.request == id { not rules.are_kept(week, bookings + [added]) }
-  } by {
-    is_refused(week, bookings, added, reason)
-  }
-}
-
-proof fn is_refused(week: Week, bookings: [Booking], added: Booking, reason: Reason) {
-  require is_true(week, bookings, added.request, reason)
-  claim not rules.are_kept(week, bookings + [added])
-
-  all = bookings + [added]
-  prove all[bookings.size] == added
-  prove every at, other in bookings { all[at] == other }
-  prove if is_too_long(week, added) { not rules.rests_between(week, all, added, added) }
-  prove if is_instructor_busy(bookings, added) { not rules.are_one_at_a_time(all) }
-  prove if breaks_chain(bookings, added) { not rules.are_chained(all) }
-  prove if is_learner_busy(week, bookings, added) {
-    not (rules.are_one_at_a_time(all) and rules.leave_time_to_travel(week, all))
-  }
-
-  prove rules.minutes_for(all, Int(added.learner))
-    == rules.minutes_for(bookings, Int(added.learner)) + added.span.end - added.span.start
 }

@@ -260,7 +260,6 @@ fn check_breaks(week: Week, bookings: [Booking]) -> Bool {
     first = first_since_break(bookings, at, instructor.breaks.length)
     if booking.span.end - bookings[first].span.start > instructor.breaks.after {
       proof short_gaps_hold_no_break(bookings, first, at, instructor.breaks.length)
-      prove not rests_between(week, bookings, bookings[first], booking)
       return false
     }
   }

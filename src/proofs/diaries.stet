@@ -43,8 +43,22 @@ proof fn lists_agree(diaries: Diaries, who: InstructorId, learner: LearnerId) {
       and every booking in taken { booking.learner == learner and all.has(booking) }
   }
 
-  unfold diaries.listed()
   minutes_add_up(diaries.by_instructor.items, Int(learner))
+}
+
+// Whether `added` is a way to book the request with `who` in `from..until`.
+spec fn is_inside(
+  week: Week,
+  id: RequestId,
+  added: Booking,
+  who: Int,
+  from: Int,
+  until: Int,
+) -> Bool {
+  reasons.is_for(week, id, added)
+    and Int(added.instructor) == who
+    and from <= added.span.start
+    and added.span.end <= until
 }
 
 // Whether the reason stops every way to book the request with `who` in `from..until`.
@@ -58,11 +72,38 @@ spec fn explains(
   reason: Reason,
 ) -> Bool {
   reason == :over_cap or every added: Booking {
-    if reasons.is_for(week, id, added)
-        and Int(added.instructor) == who
-        and from <= added.span.start
-        and added.span.end <= until {
+    if is_inside(week, id, added, who, from, until) {
       reasons.is_stopped(week, bookings, added, reason)
+    }
+  }
+}
+
+spec fn explains_shared(
+  week: Week,
+  bookings: [Booking],
+  id: RequestId,
+  who: Int,
+  a: Span,
+  b: Span,
+  reason: Reason,
+) -> Bool {
+  explains(week, bookings, id, who, max(a.start, b.start), min(a.end, b.end), reason)
+}
+
+// Covers the instructors before `who`, and the first `shifts_done` of that one's shifts.
+spec fn explains_earlier(
+  week: Week,
+  bookings: [Booking],
+  id: RequestId,
+  who: Int,
+  shifts_done: Int,
+  reason: Reason,
+) -> Bool {
+  every other, instructor in week.instructors {
+    every at, shift in instructor.shifts {
+      if other < who or (other == who and at < shifts_done) {
+        explains_shift(week, bookings, id, other, shift, reason)
+      }
     }
   }
 }
