@@ -1,6 +1,8 @@
+import random
 import ./drawn
 import ./model
 import ./samples { booking, week_of }
+import ./times { Length }
 
 test "a request that only fits after a later one is still booked" {
   week = week_of("instructor Ann; break 1h after 9h; manual Mon 09:00-12:00; learner Bo; cap 9h", [
@@ -81,6 +83,24 @@ test "full weeks are sound too, and reach every reason on every day" {
   }
 
   expect seen.size == 7 * Reason.all.size
+}
+
+test "a plan is sound at the shortest and longest times that a file can give" (seed: u32) {
+  set_time_limit(120s)
+  var week = drawn.ordinary_week(seed, 12), rng = random.new(seed)
+  extremes: List<Length> = [1, 24 * 60, 7 * 24 * 60]
+  week.travel = extremes[rng.below(3)]
+  for edit learner in week.learners { learner.cap = extremes[rng.between(1, 2)] }
+  for edit instructor in week.instructors {
+    instructor.breaks.length = extremes[rng.below(3)]
+    instructor.breaks.after = extremes[rng.below(3)]
+  }
+
+  for edit request in week.requests {
+    if rng.chance(0.3) { request.length = extremes[rng.below(3)] }
+  }
+
+  expect_sound(week, plan(week, 1000))
 }
 
 test "an early request gives way to a chain with more time" {
