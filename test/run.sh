@@ -48,3 +48,9 @@ expect_exit 0 "$PROGRAM" "$example"
 awk -f "$audit" "$example" out
 expect_text out '  14:00-15:00  Ed       manual  Station -> Mill Lane'
 expect_text out 'Booked 7 of 10 lessons, 11h of 14h.'
+
+# A plan that can't be written mustn't look like a success.
+if [ -c /dev/full ]; then
+  expect_exit 3 sh -c '"$PROGRAM" "$1" > /dev/full' sh "$example"
+  expect_text err 'the output is incomplete'
+fi
