@@ -67,19 +67,37 @@ of the file's name to read standard input. NOTES.md has the choices made where t
 
 ## What's proved, and what's tested
 
-Every schedule is **checked on every run** before it's printed, and if a bug made it fail, the
-program would stop and print no plan. That check is **proved** to pass a schedule only if:
+Every plan is **checked on every run** before it's printed, and if a bug made it fail, the program
+would stop and print no plan. That check is **proved** to pass a plan if, and only if:
 
 - each drop-off is that instructor's next pickup that day;
 - no instructor or learner has two lessons at once, and learners get their travel time;
 - each booking has its request's length, times and places, and an instructor who is working then
-  with the right kind of car, and no request is booked twice;
+  with the right kind of car;
 - no learner is over their cap;
-- no instructor works longer than allowed without a gap that's long enough to be a break.
+- no instructor works longer than allowed without a gap that's long enough to be a break;
+- each request is either booked or reported, exactly once;
+- the bookings are listed by instructor and then by time, which the planner is proved to do.
 
-The rest is **only tested**: reading the file, printing the plan, that the planner's schedules pass
-the check, that each other lesson is reported with a true reason, and that none of those could be
-added without changing another booking.
+These are **proved** of every plan, and need no check:
+
+- Each reason is true of the finished schedule. For one about the instructor's diary, the chain, the
+  learner or the break, that means that every way to book the lesson is stopped by that rule or by
+  an earlier one (NOTES.md has the order).
+- No lesson that's left out could be added, at any time, with any instructor or between any places,
+  without changing another booking.
+
+The proofs start from the week once it has been read, and stop before the plan is turned into text.
+They don't show that the planner always finishes with a plan. So these are **only tested**:
+
+- **That the planner's schedules pass the check, and that a reason names the last rule that the
+  lesson got to.** Random weeks are compared with a slow model that tries every starting minute.
+  They have up to 5 instructors, 12 learners and 30 lessons, and reach every reason on every day.
+- **Reading the file and printing the plan.** Random weeks are written as files and run through the
+  command. Every printed line is read back and held against the rules and the model.
+- **Large weeks,** of up to 100 instructors and 4,100 requests. A script holds the printed lessons,
+  gaps and totals against the file, and checks that each other request is reported. It doesn't
+  judge the reasons.
 
 The search isn't guaranteed to find the most lesson time. In the tests it matches brute force on 199
 of 200 tiny weeks, and gets 94% to 100% of the best on tightly packed weeks for 3 to 30 instructors.
