@@ -13,6 +13,17 @@ test "a request that only fits after a later one is still booked" {
   expect plan(week, 0).bookings.map(each => Int(each.request)) == [0, 2, 1]
 }
 
+test "an instructor can't end Monday at one place and at once begin Tuesday at another" {
+  people = "instructor Ann; break 30m after 3h; manual Mon 20:00-24:00, Tue 00:00-04:00;"
+    + "learner Bo; cap 9h; learner Cy; cap 9h"
+  (pickup, expected) = each<(Str, List<Reason>)>(("Park", []), ("Airport", [:no_chain]))
+  week = week_of(people, [
+    "Bo | 1h | manual | Mon 23:00-24:00 | Mill | Park",
+    "Cy | 1h | manual | Tue 00:00-01:00 | {pickup} | Mill",
+  ])
+  expect plan(week, each(0, 1000)).left_out.map(left_out => left_out.reason) == expected
+}
+
 test "a plan has to book or report each request, and only once" {
   lesson = "Bo | 1h | manual | Mon 09:00-12:00 | Mill | Mill"
   people = "instructor Ann; break 1h after 9h; manual Mon 09:00-12:00; learner Bo; cap 1h"
