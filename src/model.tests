@@ -64,7 +64,7 @@ pub fn objection(week: Week, others: [Booking], added: Booking) -> Reason? {
 
   taught = in_order(others.filter(each => each.instructor == added.instructor) + [added])
   if has_clash(taught) { return :instructors_busy }
-  if has_broken_chain(taught) { return :no_chain }
+  if has_broken_chain(taught, instructor.breaks, week.travel) { return :no_chain }
   if has_clash(taken) or has_rush(taken, week.travel) { return :learner_busy }
   if is_overworked(taught, instructor.breaks) { return :needs_break }
   none
@@ -77,10 +77,12 @@ fn has_clash(bookings: [Booking]) -> Bool {
   bookings.any(one => bookings.count(each => is_during(each, one.span.start)) > 1)
 }
 
-fn has_broken_chain(sorted: [Booking]) -> Bool {
+fn has_broken_chain(sorted: [Booking], rule: BreakRule, travel: Int) -> Bool {
   any at in 1..sorted.size {
     (a, b) = (sorted[at - 1], sorted[at])
-    a.span.start / day_length == b.span.start / day_length and a.dropoff != b.pickup
+    gap = b.span.start - a.span.end
+    is_new_day = a.span.start / day_length != b.span.start / day_length
+    a.dropoff != b.pickup and not (is_new_day and gap >= rule.length and gap >= travel)
   }
 }
 

@@ -149,6 +149,16 @@ pub proof fn nobody_teaches_nonstop(
   }
 }
 
+// If an instructor is to be somewhere else after a lesson, and no other lesson takes them there,
+// they have time to get there, and it isn't in the middle of a stretch of work.
+pub proof fn no_instructor_jumps(week: Week, bookings: [Booking], a: Booking, b: Booking) {
+  require are_kept(week, bookings), bookings.has(a), bookings.has(b)
+  require a.instructor == b.instructor, a.span.end <= b.span.start, a.dropoff != b.pickup
+  require is_free(bookings, a.instructor, a.span.end, b.span.start)
+  claim b.span.start - a.span.end >= week.travel
+  claim b.span.start - a.span.end >= week.instructors[a.instructor].breaks.length
+}
+
 // The order that a schedule is listed in: by instructor, and then by time.
 pub spec fn are_in_order(bookings: [Booking]) -> Bool {
   every j, b in bookings {

@@ -139,8 +139,10 @@ FILENAME == ARGV[1] {
   check(covers(who SUBSEP cell[4], start[row], end[row]), "the instructor hasn't that car then")
   check(free_from[who] <= start[row], "the instructor is in another lesson")
   check(!last || shown_until == start[row], "a gap is missing")
-  check(!last || dropoff[last] == pickup[row], "the chain is broken")
-  if (!(who in since) || start[row] - free_from[who] >= rest[rule]) since[who] = start[row]
+  gap = start[row] - free_from[who]
+  starts_afresh = !(who in left_at) || (!last && gap >= rest[rule] && gap >= travel)
+  check(starts_afresh || left_at[who] == pickup[row], "the chain is broken")
+  if (!(who in since) || gap >= rest[rule]) since[who] = start[row]
   check(end[row] - since[who] <= longest[rule], "the instructor needs a break")
 
   for (n = split(rows_of[cell[3]], others, " "); n > 0; n--) {
@@ -151,6 +153,7 @@ FILENAME == ARGV[1] {
   check(used[cell[3]] <= cap[cell[3]], "the learner is over their cap")
 
   last = row
+  left_at[who] = dropoff[row]
   free_from[who] = shown_until = end[row]
   booked += end[row] - start[row]
   owed -= end[row] - start[row]

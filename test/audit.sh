@@ -62,3 +62,24 @@ expect_fault '' 's/line 24/line 30/' "isn't the request on that line"
 expect_fault '' 's/Monday: 3h/Monday: 2h/' 'the wrong total'
 expect_fault '' 's/4h of 5h/5h of 5h/' 'the totals are wrong'
 expect_fault '' '$d' 'the totals are missing'
+
+# A night's work, with a gap that's just long enough to start a new chain.
+{
+  printf 'school\n break 30m after 2h\n travel 30m\n'
+  printf 'instructor Ann\n manual Mon-Tue 00:00-24:00\nlearner Bo\n cap 1h\nlearner Cy\n cap 1h\n'
+  for name in Bo Cy; do lesson "$name" | sed 's/Mon 09:00-14:00/Mon-Tue 00:00-24:00/'; done
+} > week
+
+cat > plan <<'END'
+Ann, Monday: 1h
+  23:00-24:00  Bo  manual  Mill -> Park
+
+Ann, Tuesday: 1h
+  00:30-01:30  Cy  manual  Mill -> Mill
+
+Booked 2 of 2 lessons, 2h of 2h.
+END
+awk -f "$audit" week plan
+
+expect_fault 's/break 30m after 2h/break 31m after 3h/' '' 'the chain is broken'
+expect_fault 's/travel 30m/travel 31m/' '' 'the chain is broken'
