@@ -1,8 +1,9 @@
 # Notes
 
 ## Open questions about the spec
-- **Does a chain run overnight?** We assume not. Each day is a chain of its own, which may start
-  anywhere. Within a day it holds across every gap, breaks included.
+- **Does a chain run overnight?** We assume not. A day may start anywhere, once the gap over
+  midnight is as long as both a break and the `travel` time. Until then the chain goes on. Within a
+  day it holds across every gap, breaks included.
 - **Is a short gap work?** We assume so, as the safer reading. Work is timed by the clock, from the
   first pickup after a break to the last drop-off before the next.
 - **Is the weekly cap a time or a number of lessons?** We assume a time.
@@ -13,7 +14,8 @@
   which hours, and one who has both kinds at once changes between them in no time.
 
 ## Rules that must always hold
-1. Where one learner gets out is where that instructor's next learner of the day gets in.
+1. Where one learner gets out is where that instructor's next learner gets in, unless a night (as
+   above) comes between them.
 2. No instructor and no learner is booked in two places at once.
 3. A lesson is what was asked for: the right transmission, length, times and places, with an
    instructor who is working then, and it's booked only once.

@@ -55,7 +55,7 @@ lesson Bea
 | Under | Line | Meaning |
 |-|-|-|
 | `school` | `break` | After at most this much work, an instructor needs a gap this long. |
-| | `travel` | How long a learner needs between lessons at different places. It's 15m if left out. |
+| | `travel` | How long it takes to get from one place to another between lessons. It's 15m if left out. |
 | `instructor` | `manual`, `automatic` | When they work with that kind of car. |
 | | `break` | Their own rule, in place of the school's. One of the two is needed. |
 | `learner` | `cap` | The most lesson time that they get in the week. |
@@ -70,7 +70,8 @@ of the file's name to read standard input. NOTES.md has the choices made where t
 Every plan is **checked on every run** before it's printed, and if a bug made it fail, the program
 would stop and print no plan. That check is **proved** to pass a plan if, and only if:
 
-- each drop-off is that instructor's next pickup that day;
+- each drop-off is that instructor's next pickup, unless that's on a later day, after a break and
+  the travel time;
 - no instructor or learner has two lessons at once, and learners get their travel time;
 - each booking has its request's length, times and places, and an instructor who is working then
   with the right kind of car;

@@ -146,6 +146,18 @@ fn Gap.within(self, hours: Span) -> Span? {
   if start < end { Span { start, end } } else { none }
 }
 
+// Whether the chain lets a lesson in this gap start at this place.
+fn Gap.can_start(self, week: Week, lesson: Span, place: PlaceId) -> Bool {
+  last = @earlier.last() else return true
+  last.dropoff == place or not week.is_one_chain(week.instructors[@instructor], last.span, lesson)
+}
+
+// Whether the chain lets a lesson in this gap end at this place.
+fn Gap.can_end(self, week: Week, lesson: Span, place: PlaceId) -> Bool {
+  next = @later.first() else return true
+  next.pickup == place or not week.is_one_chain(week.instructors[@instructor], lesson, next.span)
+}
+
 // How long the instructor would work without a break, with a lesson in this gap.
 fn Gap.work_around(self, lesson: Span, rule: BreakRule) -> Int {
   claim @has_stretch(lesson, result, rule.length)
@@ -171,40 +183,34 @@ fn Gap.work_around(self, lesson: Span, rule: BreakRule) -> Int {
 
 // Looks in `free`, which is a part of the gap that's long enough.
 fn Diaries.find_in_gap(self, week: Week, id: RequestId, gap: Gap, free: Span) -> Booking {
-  proved require gap.is_in(@listed())
-  proved require every other in gap.earlier.last_items(1) { other.span.end <= free.start }
-  proved require every other in gap.later.first_items(1) { free.end <= other.span.start }
+  proved require gap.is_in(@listed()) and gap.holds(free)
+  proved require free.minutes() >= week.requests[id].length
   claim if fails reason {
     Int(reason) >= Int(Reason.no_chain)
       and explains(week, @listed(), id, Int(gap.instructor), free.start, free.end, reason)
   }
 
+  // A lesson has the most choice of places when it's furthest from its neighbor, so most gaps can
+  // be ruled out without trying each minute.
   request = week.requests[id]
-  proof lists_agree(self, gap.instructor, request.learner)
-  pickups = request.pickups.filter(place => {
-    gap.earlier.last_items(1).all(last => last.span.day() != free.day() or last.dropoff == place)
-  })
-
-  dropoffs = request.dropoffs.filter(place => {
-    gap.later.first_items(1).all(next => next.span.day() != free.day() or next.pickup == place)
-  })
-
-  prove every added: Booking {
-    if is_inside(week, id, added, Int(gap.instructor), free.start, free.end) {
-      (pickups.has(added.pickup) and dropoffs.has(added.dropoff))
-        or reasons.breaks_chain(@listed(), added)
+  earliest = Span { start: free.start, end: free.start + request.length }
+  latest = Span { start: free.end - request.length, end: free.end }
+  if not request.pickups.any(place => gap.can_start(week, latest, place))
+      or not request.dropoffs.any(place => gap.can_end(week, earliest, place)) {
+    prove every added: Booking {
+      if is_inside(week, id, added, Int(gap.instructor), free.start, free.end) {
+        reasons.breaks_chain(week, @listed(), added)
+      }
+    } by {
+      neighbors_are_next(week, gap, @listed(), added)
     }
-  } by {
-    neighbors_are_next(gap, @listed(), added)
+
+    fail Reason.no_chain
   }
 
-  if pickups.is_empty() or dropoffs.is_empty() { fail Reason.no_chain }
-
-  others = @by_learner[request.learner]
-  rule = week.instructors[gap.instructor].breaks
-  var reason = Reason.learner_busy
-  for start in free.start..=free.end - request.length {
-    invariant Int(reason) >= Int(Reason.learner_busy)
+  var reason = Reason.no_chain
+  for start in earliest.start..=latest.start {
+    invariant Int(reason) >= Int(Reason.no_chain)
     invariant explains(
       week,
       @listed(),
@@ -215,20 +221,47 @@ fn Diaries.find_in_gap(self, week: Week, id: RequestId, gap: Gap, free: Span) ->
       reason,
     )
 
-    span = Span { start, end: start + request.length }
-    pickup = pickups.first_where(place => can_arrive(week, others, span, place)) else continue
-    dropoff = dropoffs.first_where(place => can_go_on(week, others, span, place)) else continue
-    if gap.work_around(span, rule) <= rule.after {
-      return Booking {
-        request: id,
-        learner: request.learner,
-        instructor: gap.instructor,
-        span,
-        pickup,
-        dropoff,
-      }
+    return @find_at(week, id, gap, Span { start, end: start + request.length }) catch obstacle {
+      reason = further(reason, obstacle)
+      continue
     }
+  }
 
+  fail reason
+}
+
+// Looks for places that suit a lesson at exactly this time in the gap.
+fn Diaries.find_at(self, week: Week, id: RequestId, gap: Gap, span: Span) -> Booking {
+  proved require gap.is_in(@listed()) and gap.holds(span)
+  proved require span.minutes() == week.requests[id].length
+  claim if fails reason {
+    Int(reason) >= Int(Reason.no_chain)
+      and explains(week, @listed(), id, Int(gap.instructor), span.start, span.end, reason)
+  }
+
+  request = week.requests[id]
+  proof lists_agree(self, gap.instructor, request.learner)
+  pickups = request.pickups.filter(place => gap.can_start(week, span, place))
+  dropoffs = request.dropoffs.filter(place => gap.can_end(week, span, place))
+  prove every added: Booking {
+    if is_inside(week, id, added, Int(gap.instructor), span.start, span.end) {
+      (pickups.has(added.pickup) and dropoffs.has(added.dropoff))
+        or reasons.breaks_chain(week, @listed(), added)
+    }
+  } by {
+    neighbors_are_next(week, gap, @listed(), added)
+  }
+
+  if pickups.is_empty() or dropoffs.is_empty() { fail Reason.no_chain }
+
+  others = @by_learner[request.learner]
+  pickup = pickups.first_where(place => can_arrive(week, others, span, place))
+    else fail Reason.learner_busy
+  dropoff = dropoffs.first_where(place => can_go_on(week, others, span, place))
+    else fail Reason.learner_busy
+
+  rule = week.instructors[gap.instructor].breaks
+  if gap.work_around(span, rule) > rule.after {
     prove every added: Booking {
       if added.instructor == gap.instructor and added.span == span {
         not rules.leave_breaks(week, @listed() + [added])
@@ -237,10 +270,17 @@ fn Diaries.find_in_gap(self, week: Week, id: RequestId, gap: Gap, free: Span) ->
       a_long_stretch_breaks_the_rule(week, gap, @listed(), added, gap.work_around(span, rule))
     }
 
-    reason = :needs_break
+    fail Reason.needs_break
   }
 
-  fail reason
+  Booking {
+    request: id,
+    learner: request.learner,
+    instructor: gap.instructor,
+    span,
+    pickup,
+    dropoff,
+  }
 }
 
 // Whether a learner can get to the pickup from each of their earlier lessons.

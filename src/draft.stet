@@ -96,9 +96,9 @@ data Trip { pickup: PlaceId, dropoff: PlaceId }
 // Chooses places and times for a vacant day, around the lessons of all the other days.
 fn Draft.lay_out(self, week: Week, order: Order, edit rng: random.Rng) -> List<Booking>? {
   day = @days[order.day]
-  rule = week.instructors[day.instructor].breaks
+  instructor = week.instructors[day.instructor]
   trips = choose_trips(week, order.requests, edit rng)
-  (rested_from, rest_until) = @limits_from_other_days(order.day, rule.length)
+  (rested_from, rest_until) = @limits_from_other_days(order.day, week.night_length(instructor))
   var stops = List<Stop>()
   for at, id in order.requests {
     request = week.requests[id]
@@ -116,7 +116,7 @@ fn Draft.lay_out(self, week: Week, order: Order, edit rng: random.Rng) -> List<B
     stops.push(Stop { length: request.length, pause: pause_before(week, order, trips, at), hours })
   }
 
-  starts = try timing.starts(stops, rule)
+  starts = try timing.starts(stops, instructor.breaks)
   List.filled_by(stops.size, at => Booking {
     request: order.requests[at],
     learner: week.requests[order.requests[at]].learner,
@@ -170,19 +170,19 @@ fn pause_before(week: Week, order: Order, trips: [Trip], at: Int) -> Int {
   pause
 }
 
-// The times between which a day's lessons are a whole break away from the instructor's other days.
-// That lets each day be timed by itself, and only matters for work that's close to midnight.
-fn Draft.limits_from_other_days(self, id: DayId, break_length: Int) -> (Int, Int) {
+// The times between which a day's lessons are a whole night away from the instructor's other days.
+// That lets each day be timed and chained by itself, and mostly matters for work close to midnight.
+fn Draft.limits_from_other_days(self, id: DayId, night_length: Int) -> (Int, Int) {
   who = @days[id].instructor
   var from = 0, until = times.minutes_per_week
   for day in reverse @days[..Int(id)] {
     if day.instructor != who { break }
-    if day.lessons.last() is some(last) { from = max(from, last.span.end + break_length) }
+    if day.lessons.last() is some(last) { from = max(from, last.span.end + night_length) }
   }
 
   for day in @days[Int(id) + 1..] {
     if day.instructor != who { break }
-    if day.lessons.first() is some(first) { until = min(until, first.span.start - break_length) }
+    if day.lessons.first() is some(first) { until = min(until, first.span.start - night_length) }
   }
 
   (from, until)

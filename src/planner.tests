@@ -24,6 +24,18 @@ test "an instructor can't end Monday at one place and at once begin Tuesday at a
   expect plan(week, each(0, 1000)).left_out.map(left_out => left_out.reason) == expected
 }
 
+test "a new day starts somewhere else once there's been a break and time to travel" {
+  (travel, start) = each(("20m", "00:30"), ("45m", "00:45"))
+  people =
+    "school; break 30m after 3h; travel {travel}; instructor Ann; manual Mon-Tue 00:00-24:00;"
+      + "learner Bo; cap 9h; learner Cy; cap 9h"
+  week = week_of(people, [
+    "Bo | 1h | manual | Mon 23:00-24:00 | Mill | Park",
+    "Cy | 1h | manual | Tue 00:00-04:00 | Airport | Mill",
+  ])
+  expect plan(week, each(0, 1000)).bookings[1].span.hours_text().starts_with(start)
+}
+
 test "a plan has to book or report each request, and only once" {
   lesson = "Bo | 1h | manual | Mon 09:00-12:00 | Mill | Mill"
   people = "instructor Ann; break 1h after 9h; manual Mon 09:00-12:00; learner Bo; cap 1h"

@@ -1,5 +1,5 @@
 // The reasons for leaving a lesson out, and what each one promises the manager.
-import ./rules { is_as_requested, is_next_that_day }
+import ./rules { is_as_requested, is_next_in_chain }
 import ./week { Booking, Request, RequestId, Week }
 
 // Why a lesson doesn't fit. Each is tested only once those above it have been passed, and the
@@ -44,7 +44,7 @@ pub spec fn is_over_cap(week: Week, bookings: [Booking], request: Request) -> Bo
 pub spec fn is_stopped(week: Week, bookings: [Booking], added: Booking, reason: Reason) -> Bool {
   (Int(reason) >= Int(Reason.too_long) and is_too_long(week, added))
     or (Int(reason) >= Int(Reason.instructors_busy) and is_instructor_busy(bookings, added))
-    or (Int(reason) >= Int(Reason.no_chain) and breaks_chain(bookings, added))
+    or (Int(reason) >= Int(Reason.no_chain) and breaks_chain(week, bookings, added))
     or (Int(reason) >= Int(Reason.learner_busy) and is_learner_busy(week, bookings, added))
     or (Int(reason) >= Int(Reason.needs_break) and not rules.leave_breaks(week, bookings + [added]))
 }
@@ -60,10 +60,10 @@ pub spec fn is_instructor_busy(bookings: [Booking], added: Booking) -> Bool {
   }
 }
 
-pub spec fn breaks_chain(bookings: [Booking], added: Booking) -> Bool {
+pub spec fn breaks_chain(week: Week, bookings: [Booking], added: Booking) -> Bool {
   any other in bookings {
-    (is_next_that_day(bookings, other, added) and other.dropoff != added.pickup)
-      or (is_next_that_day(bookings, added, other) and added.dropoff != other.pickup)
+    (is_next_in_chain(week, bookings, other, added) and other.dropoff != added.pickup)
+      or (is_next_in_chain(week, bookings, added, other) and added.dropoff != other.pickup)
   }
 }
 

@@ -8,7 +8,7 @@ pub spec fn are_kept(week: Week, bookings: [Booking]) -> Bool {
     and are_booked_once(bookings)
     and are_one_at_a_time(bookings)
     and leave_time_to_travel(week, bookings)
-    and are_chained(bookings)
+    and are_chained(week, bookings)
     and are_within_caps(week, bookings)
     and leave_breaks(week, bookings)
 }
@@ -56,21 +56,29 @@ pub spec fn leave_time_to_travel(week: Week, bookings: [Booking]) -> Bool {
   }
 }
 
-pub spec fn are_chained(bookings: [Booking]) -> Bool {
+pub spec fn are_chained(week: Week, bookings: [Booking]) -> Bool {
   every a in bookings {
     every b in bookings {
-      if is_next_that_day(bookings, a, b) { a.dropoff == b.pickup }
+      if is_next_in_chain(week, bookings, a, b) { a.dropoff == b.pickup }
     }
   }
 }
 
-pub spec fn is_next_that_day(bookings: [Booking], a: Booking, b: Booking) -> Bool {
+pub spec fn is_next_in_chain(week: Week, bookings: [Booking], a: Booking, b: Booking) -> Bool {
   a.instructor == b.instructor
     and a.span.start < b.span.start
-    and a.span.start / (24 * 60) == b.span.start / (24 * 60)
+    and not has_night_between(week, a, b)
     and not any other in bookings {
       other.instructor == a.instructor and a.span.start < other.span.start < b.span.start
     }
+}
+
+// A chain only ends at a gap over midnight that's a break, and is long enough to travel in.
+pub spec fn has_night_between(week: Week, a: Booking, b: Booking) -> Bool {
+  instructor = week.instructors.get(Int(b.instructor)) else return false
+  a.span.start / (24 * 60) != b.span.start / (24 * 60)
+    and a.span.end + instructor.breaks.length <= b.span.start
+    and a.span.end + week.travel <= b.span.start
 }
 
 pub spec fn are_within_caps(week: Week, bookings: [Booking]) -> Bool {
@@ -176,7 +184,7 @@ pub fn check(week: Week, bookings: [Booking]) -> Bool {
   bookings.all(booking => check_request(week, booking))
     and check_order(bookings)
     and check_pairs(week, bookings)
-    and check_chains(bookings)
+    and check_chains(week, bookings)
     and check_caps(week, bookings)
     and check_breaks(week, bookings)
 }
@@ -236,15 +244,15 @@ fn are_compatible(week: Week, a: Booking, b: Booking) -> Bool {
     and (a.learner != b.learner or week.can_follow(a, b) or week.can_follow(b, a))
 }
 
-fn check_chains(bookings: [Booking]) -> Bool {
+fn check_chains(week: Week, bookings: [Booking]) -> Bool {
   proved require are_in_turn(bookings)
-  claim result == are_chained(bookings)
+  proved require every booking in bookings { Int(booking.instructor) < week.instructors.size }
+  claim result == are_chained(week, bookings)
 
   for at in 1..bookings.size {
     (a, b) = (bookings[at - 1], bookings[at])
-    if a.instructor == b.instructor and a.span.day() == b.span.day() and a.dropoff != b.pickup {
-      return false
-    }
+    if a.instructor != b.instructor or a.dropoff == b.pickup { continue }
+    if week.is_one_chain(week.instructors[b.instructor], a.span, b.span) { return false }
   }
 
   true

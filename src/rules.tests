@@ -54,6 +54,13 @@ test "a drop-off is the next pickup, even after a break, but not overnight" {
   expect passes([first, (3, "Ann | Tue 09:00-10:00 | Mill | Mill")])
 }
 
+test "a new day only starts a new chain after a break" {
+  late = (0, "Ann | Mon 23:00-24:00 | Mill | Park")
+  expect passes([late, (3, "Ann | Tue 00:00-01:00 | Park | Mill")])
+  expect not passes([late, (3, "Ann | Tue 00:29-01:29 | Mill | Mill")])
+  expect passes([late, (3, "Ann | Tue 00:30-01:30 | Mill | Mill")])
+}
+
 test "nobody is in two places at once, and no request is booked twice" {
   first = (0, "Ann | Mon 09:00-10:00 | Mill | Park")
   expect not passes([first, (3, "Ann | Mon 09:59-10:59 | Park | Mill")])

@@ -32,7 +32,7 @@ pub data Week {
   learners: List<Learner>,
   requests: List<Request>,
   places: List<Text>,
-  travel: Length,  // How long a learner needs to get from one place to another.
+  travel: Length,  // How long it takes to get from one place to another.
 }
 
 pub data Booking {
@@ -47,6 +47,16 @@ pub data Booking {
 // Whether one learner could get from the end of `first` to the start of `second`.
 pub fn Week.can_follow(self, first: Booking, second: Booking) -> Bool {
   first.span.end + @travel_between(first.dropoff, second.pickup) <= second.span.start
+}
+
+// The shortest gap over midnight that lets an instructor start the new day somewhere else.
+pub fn Week.night_length(self, instructor: Instructor) -> Int {
+  max(instructor.breaks.length, @travel)
+}
+
+// Whether these two lessons, one after the other, have to meet at the same place.
+pub fn Week.is_one_chain(self, instructor: Instructor, first: Span, second: Span) -> Bool {
+  first.day() == second.day() or second.start - first.end < @night_length(instructor)
 }
 
 pub fn Week.travel_between(self, from: PlaceId, to: PlaceId) -> Int {

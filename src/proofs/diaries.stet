@@ -139,16 +139,21 @@ spec fn Gap.is_in(self, bookings: [Booking]) -> Bool {
   is_diary_in(@earlier + @later, @instructor, bookings)
 }
 
-proof fn neighbors_are_next(gap: Gap, bookings: [Booking], added: Booking) {
+spec fn Gap.holds(self, span: Span) -> Bool {
+  (every last in @earlier.last_items(1) { last.span.end <= span.start })
+    and every next in @later.first_items(1) { span.end <= next.span.start }
+}
+
+proof fn neighbors_are_next(week: Week, gap: Gap, bookings: [Booking], added: Booking) {
   require gap.is_in(bookings), added.instructor == gap.instructor
   require if gap.earlier.last() is some(last) { last.span.end <= added.span.start }
   require if gap.later.first() is some(next) { added.span.end <= next.span.start }
-  claim if gap.earlier.last() is some(last) and last.span.day() == added.span.day() {
-    bookings.has(last) and rules.is_next_that_day(bookings, last, added)
+  claim if gap.earlier.last() is some(last) and not rules.has_night_between(week, last, added) {
+    bookings.has(last) and rules.is_next_in_chain(week, bookings, last, added)
   }
 
-  claim if gap.later.first() is some(next) and next.span.day() == added.span.day() {
-    bookings.has(next) and rules.is_next_that_day(bookings, added, next)
+  claim if gap.later.first() is some(next) and not rules.has_night_between(week, added, next) {
+    bookings.has(next) and rules.is_next_in_chain(week, bookings, added, next)
   }
 }
 
