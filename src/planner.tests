@@ -36,6 +36,15 @@ test "a new day starts somewhere else once there's been a break and time to trav
   expect plan(week, each(0, 1000)).bookings[1].span.hours_text().starts_with(start)
 }
 
+test "lessons chain at a place whose name was typed once and pasted once" {
+  pasted = each("St\u{a0}John's", "St John's\u{200b}", "St John’s")
+  week = week_of("instructor Ann; break 1h after 9h; manual Mon 09:00-12:00; learner Bo; cap 9h", [
+    "Bo | 1h | manual | Mon 09:00-10:00 | Mill | St John's",
+    "Bo | 1h | manual | Mon 10:00-11:00 | {pasted} | Mill",
+  ])
+  expect plan(week, 0).left_out.is_empty()
+}
+
 test "a plan has to book or report each request, and only once" {
   lesson = "Bo | 1h | manual | Mon 09:00-12:00 | Mill | Mill"
   people = "instructor Ann; break 1h after 9h; manual Mon 09:00-12:00; learner Bo; cap 1h"
