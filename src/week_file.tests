@@ -79,6 +79,40 @@ test "a week is read back, however it's written" (seed: u32) {
   expect with_places(parse(file.text), week.places) == with_places(file.meaning, week.places)
 }
 
+// Whether a file that has both names takes them for one. Places and people have to agree on that.
+fn are_one_name(first: Str, second: Str) -> Bool {
+  lesson = "lesson {first}\nlength 1h\ncar manual\ntimes Mon 09:00-10:00\n"
+  week = parse("learner {first}\ncap 1h\n{lesson}pickup {first}\ndropoff {second}")
+  is_one_place = week.places.size == 1
+  for heading in ["learner", "instructor"] {
+    line = if heading == "learner" { "cap 1h" } else { "break 1h after 1h" }
+    _ = parse("{heading} {first}\n{line}\n{heading} {second}\n{line}") catch mistake {
+      expect is_one_place and mistake.message.ends_with("is already on line 1")
+      continue
+    }
+
+    expect not is_one_place
+  }
+
+  is_one_place
+}
+
+test "no kind of space and no invisible character tells two names apart" {
+  for code in u32(0)..=0x10ffff {
+    char = Char.of(code) else continue
+    if char.is_space() and char is not '\n' | '\r' {
+      expect are_one_name("Bo Lee", "{char}Bo{char}{char}Lee{char}")
+    } else if unicode.is_default_ignorable(char) {
+      expect are_one_name("Bo Lée", "{char} B{char}o {char} Le{char}\u{301}e{char}")
+    }
+  }
+}
+
+test "nor does the shape of an apostrophe, but anything else that can be read does" {
+  expect are_one_name("O'Neil", each("O’Neil", "O‘Neil", "OʼNeil"))
+  expect not are_one_name("1 2 René's", each("12 René's", "1 2 Rene's", "1 2 Renés", "1-2 René's"))
+}
+
 // Returns the mistake that's reported after one edit of the sample.
 fn mistake_after(from: Str, to: Str) -> Text {
   _ = parse(sample.replace(from, to)) catch e { return "{e.line}: {e.message}" }
