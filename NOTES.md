@@ -37,4 +37,6 @@
 - Among schedules with the same lesson time the choice is arbitrary, and so is the choice among
   places that suit. The order of the file gives no priority, and work isn't shared out evenly.
 - An instructor's days without hours aren't printed, and those with hours but no lessons say so.
+- Names of people and places match whatever their case, their kind of space or apostrophe, and any
+  invisible characters. The first spelling is the one that's printed.
 - Only the first mistake that's found in a file is reported.

@@ -23,7 +23,7 @@ pub fn split(contents: [u8]) -> List<Block> {
     text = unicode.trim(bytes.utf8() else fail Mistake { line, message: "this isn't UTF-8 text" })
     if text.is_empty() or text.starts_with("#") { continue }
 
-    words = text.words().list()
+    words = unicode.words(text)
     field = Field { line, keyword: words[0].lower_ascii(), value: words[1..].join(" ") }
     if Kind.from_name(field.keyword) is some(kind) {
       blocks.push(open_block(kind, field))

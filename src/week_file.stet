@@ -10,14 +10,25 @@ const default_travel = 15
 
 data School { breaks: BreakRule? = none, travel: Length = default_travel }
 
-// Numbers names in the order that they're first seen. Case doesn't tell two names apart.
+// Names that read the same have the same key, whether they were typed or pasted.
+fn name_key(name: Str) -> Text {
+  var visible = ""
+  for char in name.chars {
+    if unicode.is_default_ignorable(char) { continue }
+    visible.push_char(if char is '‘' | '’' | 'ʼ' { '\'' } else { char })
+  }
+
+  unicode.name_key(unicode.words(visible).join(" "))
+}
+
+// Numbers names in the order that they're first seen.
 data Names { numbers: Map<Text, Int> = Map(), spellings: List<Text> = [] }
 
-fn Names.find(self, name: Str) -> Int? { @numbers.get(unicode.name_key(name)) }
+fn Names.find(self, name: Str) -> Int? { @numbers.get(name_key(name)) }
 
 fn Names.intern(edit self, name: Str) -> Int {
   if @find(name) is some(number) { return number }
-  @numbers[unicode.name_key(name)] = @spellings.size
+  @numbers[name_key(name)] = @spellings.size
   @spellings.push(name)
   @spellings.size - 1
 }
