@@ -33,6 +33,17 @@ test "a single value has to be given once" {
   expect lesson.required("times") fails Mistake { line: 1, .. }
 }
 
+test "words after \"school\" are refused, and not dropped" {
+  (text, line, found) = each(
+    ("school travel 1h", 1, "travel 1h"),
+    ("lesson Bo\ndropoff Mill\n  School Lane", 3, "Lane"),
+  )
+  expect split(text) fails Mistake {
+    line,
+    message: "expected \"school\" on a line by itself, but found \"{found}\" after it",
+  }
+}
+
 test "a line that doesn't belong is refused" {
   expect split("cap 2h") fails Mistake {
     line: 1,
