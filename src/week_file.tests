@@ -138,6 +138,17 @@ test "each mistake is reported with its line" {
   expect mistake_after("cap 2h", "") == `17: this learner needs a "cap" line`
 }
 
+test "a word that's added to any line changes the week, or is refused" (seed: u32) {
+  text = written.file(drawn.ordinary_week(seed, 2), seed).text
+  week = parse(text)
+  lines = text.lines().map(line => copy line)
+  for at, line in lines {
+    if line.starts_with("#") { continue }
+    edited = lines[..at] + ["{line} Lane"] + lines[at + 1..]
+    expect (parse(edited.join("\n")) catch _ { continue }) != week
+  }
+}
+
 test "a damaged file is read or refused, and never crashes" (position: u16, new_byte: u8?) {
   var contents = copy sample.bytes
   at = Int(position) % contents.size
