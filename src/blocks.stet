@@ -39,6 +39,12 @@ pub fn split(contents: [u8]) -> List<Block> {
 }
 
 fn open_block(kind: Kind, heading: Field) -> Block {
+  if kind == :school and not heading.value.is_empty() {
+    fail heading.mistake(
+      "expected \"school\" on a line by itself, but found \"{heading.value}\" after it"
+    )
+  }
+
   if kind != :school and heading.value.is_empty() {
     fail heading.mistake("\"{kind.name}\" needs a person's name after it")
   }
