@@ -54,6 +54,11 @@ test "every part of a file is read" {
   }
 }
 
+test "a file whose lines end with a carriage return isn't taken for one long comment" {
+  text = "# This week\n{sample}"
+  expect parse(text.replace("\n", "\r")) == parse(text)
+}
+
 test "an empty file is an empty week, with the default travel time" {
   expect parse("") == Week { instructors: [], learners: [], requests: [], places: [], travel: 15 }
 }
