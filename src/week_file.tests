@@ -145,8 +145,8 @@ test "each mistake is reported with its line" {
 
 test "a word that's added to any line changes the week, or is refused" (seed: u32) {
   text = written.file(drawn.ordinary_week(seed, 2), seed).text
-  week = parse(text)
-  lines = text.lines().map(line => copy line)
+  lines = text.split_in(ascii_set("\r\n")).map(line => copy line)
+  week = parse(lines.join("\n"))
   for at, line in lines {
     if line.starts_with("#") { continue }
     edited = lines[..at] + ["{line} Lane"] + lines[at + 1..]

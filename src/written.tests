@@ -54,7 +54,8 @@ pub fn file(week: Week, seed: Int) -> File {
     done[kind] += 1
   }
 
-  File { text: lines.join(if rng.chance(0.8) { "\n" } else { "\r\n" }), meaning }
+  endings = ["\n", "\r\n", "\r"]
+  File { text: lines.join(endings[rng.below(endings.size)]), meaning }
 }
 
 fn instructor_block(
