@@ -39,5 +39,5 @@
 - An instructor's days without hours aren't printed, and those with hours but no lessons say so.
 - Names of people and places match whatever their case, their kind of space or apostrophe, and any
   invisible characters. The first spelling is the one that's printed.
-- Nothing may follow `school` on its line.
+- Lines may end with LF, CR LF or CR. Nothing may follow `school` on its line.
 - Only the first mistake that's found in a file is reported.

@@ -18,7 +18,8 @@ pub data Block { line: Int, kind: Kind, name: Text, fields: List<Field> = [] }
 
 pub fn split(contents: [u8]) -> List<Block> {
   var blocks = List<Block>(), line = 0
-  for bytes in (contents.strip_prefix("\u{feff}") else contents).split('\n') {
+  unmarked = contents.strip_prefix("\u{feff}") else contents
+  for bytes in unmarked.replace("\r\n", "\n").replace("\r", "\n").split('\n') {
     line += 1
     text = unicode.trim(bytes.utf8() else fail Mistake { line, message: "this isn't UTF-8 text" })
     if text.is_empty() or text.starts_with("#") { continue }
