@@ -145,6 +145,19 @@ test "an early request gives way to a chain with more time" {
   expect plan(week, 1000).bookings.map(each => Int(each.request)) == [2, 1]
 }
 
+fn booked_minutes(week: Week, tries: Int) -> Int {
+  plan(week, tries).bookings.sum(each => each.span.minutes())
+}
+
+test "a search doesn't spoil a night that first come, first served would fill" {
+  people = "instructor Ann; break 30m after 4h; manual Mon 22:00-24:00, Tue 00:00-02:00;"
+    + "learner Bo; cap 9h"
+  lengths = ["1h", "1h", "2h", "90m"]
+  lessons = lengths.map(length => "Bo | {length} | manual | Mon-Tue 00:00-24:00 | Mill | Mill")
+  week = week_of(people, lessons.map(lesson => lesson[..]))
+  expect booked_minutes(week, each(0, 20_000)) == 4 * 60
+}
+
 // The search doesn't promise the best schedule, so these weeks are fixed, and its one miss is
 // named. In week 134, a learner's travel time spans a whole lesson and the gap before it, and a
 // draft only counts the lesson.
@@ -153,8 +166,7 @@ test "tiny weeks get as much lesson time as trying every schedule finds" {
   var missed = List<Int>()
   for seed in 0..200 {
     week = drawn.tiny_week(seed, 5)
-    minutes = plan(week, 20_000).bookings.sum(each => each.span.minutes())
-    if minutes != model.most_minutes(week) { missed.push(seed) }
+    if booked_minutes(week, 20_000) != model.most_minutes(week) { missed.push(seed) }
   }
 
   expect missed == [134]
