@@ -158,6 +158,11 @@ test "a search doesn't spoil a night that first come, first served would fill" {
   expect booked_minutes(week, each(0, 20_000)) == 4 * 60
 }
 
+test "no search books less time than first come, first served" (seed: u32) {
+  week = each(drawn.tiny_week(seed, 12), drawn.ordinary_week(seed, 30))
+  expect booked_minutes(week, each(30, 1000)) >= booked_minutes(week, 0)
+}
+
 // The search doesn't promise the best schedule, so these weeks are fixed, and its one miss is
 // named. In week 134, a learner's travel time spans a whole lesson and the gap before it, and a
 // draft only counts the lesson.
