@@ -24,7 +24,8 @@ Booked 7 of 10 lessons, 11h of 14h.
 
 A gap that's too short to be a break is shown as `(wait)`. The same file always gives the same plan.
 A week of 400 requests takes about 4 seconds, and one of 4,000 about a minute. `--effort 50` searches
-five times as long as the default of 10, and `--effort 0` is first come, first served.
+five times as long as the default of 10, and `--effort 0` is first come, first served. No other
+effort books less time than that.
 
 It exits with 0 once the plan is printed, even if some lessons don't fit, with 1 for a mistake in the
 file, with 2 for a wrong command line or a file that can't be read, and with 3 if output was lost.

@@ -10,6 +10,8 @@ pub data LeftOut { request: RequestId, reason: Reason }
 // `bookings` is in order of instructor and then of time, and `left_out` in the file's order.
 pub data Plan { bookings: List<Booking>, left_out: List<LeftOut> }
 
+pub fn Plan.minutes(self) -> Int { @bookings.sum(booking => booking.span.minutes()) }
+
 // Each request is either booked or reported, exactly once, and nothing else is.
 pub spec fn accounts_for_each_request(week: Week, planned: Plan) -> Bool {
   named = planned.bookings.map(booking => Int(booking.request))
@@ -30,7 +32,10 @@ pub fn plan(week: Week, tries: Int) -> Plan {
   claim has_true_reasons(week, result)
   claim every each in result.left_out { reasons.has_no_room(week, result.bookings, each.request) }
 
-  planned = fill(week, search.best_bookings(week, tries))
+  // The search can miss a schedule that needs no search, such as one that works through midnight.
+  searched = fill(week, search.best_bookings(week, tries))
+  first_come = fill(week, [])
+  planned = if first_come.minutes() > searched.minutes() { first_come } else { searched }
   if not rules.check(week, planned.bookings) { panic("the planned schedule breaks a rule") }
   if not check_requests(week, planned) { panic("the plan loses or repeats a request") }
   prove every each in planned.left_out {

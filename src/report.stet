@@ -77,7 +77,7 @@ fn reason_text(week: Week, plan: Plan, left_out: LeftOut) -> Text {
 
 fn totals_text(week: Week, plan: Plan) -> Text {
   lessons = "{plan.bookings.size} of {week.requests.size.with_noun("lesson", "lessons")}"
-  booked = minutes_text(total_minutes(plan.bookings))
+  booked = minutes_text(plan.minutes())
   requested = minutes_text(week.requests.sum(request => Int(request.length)))
   "Booked {lessons}, {booked} of {requested}.\n"
 }
