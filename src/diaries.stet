@@ -241,24 +241,28 @@ fn Diaries.find_at(self, week: Week, id: RequestId, gap: Gap, span: Span) -> Boo
 
   request = week.requests[id]
   proof lists_agree(self, gap.instructor, request.learner)
-  pickups = request.pickups.filter(place => gap.can_start(week, span, place))
-  dropoffs = request.dropoffs.filter(place => gap.can_end(week, span, place))
   prove every added: Booking {
     if is_inside(week, id, added, Int(gap.instructor), span.start, span.end) {
-      (pickups.has(added.pickup) and dropoffs.has(added.dropoff))
+      (gap.can_start(week, span, added.pickup) and gap.can_end(week, span, added.dropoff))
         or reasons.breaks_chain(week, @listed(), added)
     }
   } by {
     neighbors_are_next(week, gap, @listed(), added)
   }
 
-  if pickups.is_empty() or dropoffs.is_empty() { fail Reason.no_chain }
+  if not request.pickups.any(place => gap.can_start(week, span, place))
+      or not request.dropoffs.any(place => gap.can_end(week, span, place)) {
+    fail Reason.no_chain
+  }
 
   others = @by_learner[request.learner]
-  pickup = pickups.first_where(place => can_arrive(week, others, span, place))
-    else fail Reason.learner_busy
-  dropoff = dropoffs.first_where(place => can_go_on(week, others, span, place))
-    else fail Reason.learner_busy
+  pickup = request.pickups.first_where(place => {
+    gap.can_start(week, span, place) and can_arrive(week, others, span, place)
+  }) else fail Reason.learner_busy
+
+  dropoff = request.dropoffs.first_where(place => {
+    gap.can_end(week, span, place) and can_go_on(week, others, span, place)
+  }) else fail Reason.learner_busy
 
   rule = week.instructors[gap.instructor].breaks
   if gap.work_around(span, rule) > rule.after {

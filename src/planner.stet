@@ -33,9 +33,12 @@ pub fn plan(week: Week, tries: Int) -> Plan {
   claim every each in result.left_out { reasons.has_no_room(week, result.bookings, each.request) }
 
   // The search can miss a schedule that needs no search, such as one that works through midnight.
-  searched = fill(week, search.best_bookings(week, tries))
-  first_come = fill(week, [])
-  planned = if first_come.minutes() > searched.minutes() { first_come } else { searched }
+  var planned = fill(week, [])
+  if tries > 0 {
+    searched = fill(week, search.best_bookings(week, tries))
+    if searched.minutes() >= planned.minutes() { planned = searched }
+  }
+
   if not rules.check(week, planned.bookings) { panic("the planned schedule breaks a rule") }
   if not check_requests(week, planned) { panic("the plan loses or repeats a request") }
   prove every each in planned.left_out {
