@@ -12,6 +12,16 @@
   `travel` time, which is 15 minutes if it doesn't.
 - **Do instructors share cars?** We assume not. The file says which kind of car each one has in
   which hours, and one who has both kinds at once changes between them in no time.
+- **Can one person be both an instructor and a learner?** We assume not, so `instructor Ann` and
+  `learner Ann` are two people. A trainee who is entered as both can be booked twice at once, and
+  even to teach herself. The alternatives are to refuse a shared name, or to treat it as one person.
+- **Can a place's name have a comma or a remark?** We assume not. `12 Elm Road, Leeds` is a choice of
+  two places, so it chains with `9 Oak Close, Leeds` at "Leeds". `Mill # by the gate` is one name,
+  as `Flat #2` is, and doesn't chain with `Mill`. The alternative is to declare places, as learners
+  are, and refuse any other. That would catch misspellings too.
+- **How close to the most lesson time is close enough?** We assume that a good search will do. It's
+  weakest where the `travel` time is longer than a lesson, and where a chain runs over midnight, as
+  every chain does if a break is longer than a night. An exact search would only suit small weeks.
 
 ## Rules that must always hold
 1. Where one learner gets out is where that instructor's next learner gets in, unless a night (as

@@ -23,9 +23,9 @@ Booked 7 of 10 lessons, 11h of 14h.
 ```
 
 A gap that's too short to be a break is shown as `(wait)`. The same file always gives the same plan.
-A week of 400 requests takes about 4 seconds, and one of 4,000 about a minute. `--effort 50` searches
-five times as long as the default of 10, and `--effort 0` is first come, first served. No other
-effort books less time than that.
+A week of 400 requests takes about 4 seconds, and one of 4,000 from one to three minutes. `--effort
+50` searches five times as long as the default of 10, and `--effort 0` is first come, first served.
+No other effort books less time than that.
 
 It exits with 0 once the plan is printed, even if some lessons don't fit, with 1 for a mistake in the
 file, with 2 for a wrong command line or a file that can't be read, and with 3 if output was lost.
@@ -63,8 +63,9 @@ lesson Bea
 | `lesson` | all five | One lesson for that learner. It lies within one of its `times`, and starts and ends at any of its places. |
 
 Blocks can come in any order. Lists of times and places take commas, or the line can be repeated.
-Places match by name, whatever their case, so write `12 Elm Road` and not `Home`. Use `-` in place
-of the file's name to read standard input. NOTES.md has the choices made where the spec was silent.
+Places match by name, whatever their case, so write `12 Elm Road` and not `Home`. Leave commas out
+of an address, since `12 Elm Road, Leeds` is a choice of two places. Use `-` in place of the file's
+name to read standard input. NOTES.md has the choices made where the spec was silent.
 
 ## What's proved, and what's tested
 
@@ -90,6 +91,7 @@ These are **proved** of every plan, and need no check:
   without changing another booking.
 
 The proofs start from the week once it has been read, and stop before the plan is turned into text.
+They take an instructor and a learner to be different people, even if they have the same name.
 They don't show that the planner always finishes with a plan. So these are **only tested**:
 
 - **That the planner's schedules pass the check, and that a reason names the last rule that the
@@ -101,5 +103,6 @@ They don't show that the planner always finishes with a plan. So these are **onl
   gaps and totals against the file, and checks that each other request is reported. It doesn't
   judge the reasons.
 
-The search isn't guaranteed to find the most lesson time. In the tests it matches brute force on 199
-of 200 tiny weeks, and gets 94% to 100% of the best on tightly packed weeks for 3 to 30 instructors.
+The search isn't guaranteed to find the most lesson time. In the tests it never books less than first
+come, first served, matches brute force on 199 of 200 tiny weeks, and gets 94% to 100% of the best on
+tightly packed weeks for 3 to 30 instructors.
