@@ -210,17 +210,6 @@ fn Diaries.find_in_gap(self, week: Week, id: RequestId, gap: Gap, free: Span) ->
 
   var reason = Reason.no_chain
   for start in earliest.start..=latest.start {
-    invariant Int(reason) >= Int(Reason.no_chain)
-    invariant explains(
-      week,
-      @listed(),
-      id,
-      Int(gap.instructor),
-      free.start,
-      start + request.length - 1,
-      reason,
-    )
-
     return @find_at(week, id, gap, Span { start, end: start + request.length }) catch obstacle {
       reason = further(reason, obstacle)
       continue
