@@ -2,6 +2,7 @@
 import server/scenarios { CommandResult, run_command, start_command }
 import ./drawn
 import ./printed
+import ./samples { lesson_blocks }
 import ./week { Week }
 import ./written
 
@@ -77,6 +78,60 @@ test "a mistake in the file is reported with its line, and nothing is planned" w
       stderr: `lessons: line 2: there's no learner called "\x1bBo"` + "\n",
     }
   })
+}
+
+const school = "school\nbreak 30m after 3h\n"
+const people = "instructor Ann\nmanual Mon 09:00-12:00\nlearner Bea\ncap 2h\nlearner Carl\ncap 2h\n"
+
+fn expect_plan(contents: Str, stdout: Str) {
+  with_week(contents, () => { expect run_command("week") == CommandResult { stdout } })
+}
+
+fn expect_mistake(contents: Str, message: Str) {
+  with_week(contents, () => {
+    expect run_command("week") == CommandResult { exit_code: 1, stderr: "lessons: {message}\n" }
+  })
+}
+
+test "two addresses in quotes don't chain at the name of their town" with scenarios {
+  lessons = lesson_blocks([
+    `Bea | 1h30m | manual | Mon 09:00-10:30 | "12 Elm Road, Leeds" | "12 Elm Road, Leeds"`,
+    `Carl | 1h | manual | Mon 10:30-11:30 | "9 Oak Close, Leeds" | "9 Oak Close, Leeds"`,
+  ])
+  expect_plan(school + people + lessons, """
+    Ann, Monday: 1h30m
+      09:00-10:30  Bea  manual  12 Elm Road, Leeds -> 12 Elm Road, Leeds
+
+    Not booked
+      Carl, 1h manual (line 15): its places don't chain with the lessons around any free time
+
+    Booked 1 of 2 lessons, 1h30m of 2h30m.
+
+    """)
+}
+
+test "quotes of either kind aren't part of a place's name" with scenarios {
+  lessons = lesson_blocks([
+    `Bea | 1h | manual | Mon 09:00-10:00 | Mill | Station, “12 Elm Road, Leeds”`,
+    `Carl | 1h | manual | Mon 10:00-11:00 | "12 elm road, leeds" , Park | "mill"`,
+  ])
+  expect_plan(school + people + lessons, """
+    Ann, Monday: 2h
+      09:00-10:00  Bea   manual  Mill -> 12 Elm Road, Leeds
+      10:00-11:00  Carl  manual  12 Elm Road, Leeds -> Mill
+
+    Booked 2 of 2 lessons, 2h of 2h.
+
+    """)
+}
+
+test "an address with just one of its quotes is refused" with scenarios {
+  (places, message) = each(
+    (`"12 Elm Road, Leeds | Mill`, `line 13: "pickup" has a quote that's never closed`),
+    (`Mill | 12 Elm Road, Leeds"`, `line 14: "dropoff" has a quote that doesn't start an item`),
+  )
+  lessons = lesson_blocks(["Bea | 1h | manual | Mon 09:00-10:00 | {places}"])
+  expect_mistake(school + people + lessons, message)
 }
 
 test "a missing file or a wrong command line exits with 2" with scenarios {

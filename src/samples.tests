@@ -9,9 +9,11 @@ fn lesson_block(row: Str) -> Text {
   "lesson {learner}\nlength {length}\ncar {car}\ntimes {when}\npickup {pickup}\ndropoff {dropoff}\n"
 }
 
+pub fn lesson_blocks(rows: [Str]) -> Text { rows.map(row => lesson_block(row)).join("") }
+
 // `people` is the rest of the file, with ";" for a new line.
 pub fn week_of(people: Str, lessons: [Str]) -> Week {
-  week_file.parse(people.replace(";", "\n") + "\n" + lessons.map(row => lesson_block(row)).join(""))
+  week_file.parse(people.replace(";", "\n") + "\n" + lesson_blocks(lessons))
 }
 
 // `row` is as in "Ann | Mon 09:00-10:00 | Mill | Park".
