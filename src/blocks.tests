@@ -22,6 +22,52 @@ test "a list goes on over commas and repeated lines" {
   }
 }
 
+// What a list of places means, or none if it's a mistake. A comma is outside quotes if an even
+// number of them come before it.
+fn places_meant(list: [Char]) -> List<Text>? {
+  var items: List<Text> = [""], quote_count = 0
+  for char in list {
+    is_quote = char is '"' | '“' | '”'
+    if is_quote { quote_count += 1 }
+    if char == ',' and quote_count % 2 == 0 {
+      items.push("")
+    } else {
+      items[items.size - 1].push_char(if is_quote { '"' } else { char })
+    }
+  }
+
+  var names = List<Text>()
+  for item in items {
+    name = match item.trim().split('"').list() {
+      [plain] => plain
+      ["", quoted, ""] => quoted
+      else => return none
+    }
+
+    if name.is_blank() { return none }
+    names.push(name.words().list().join(" "))
+  }
+
+  names
+}
+
+test "every short list of places is read as it's meant, or refused" {
+  chars: List<Char> = ['é', ' ', ',', '"', '“', '”']
+  for size in 0..=7 {
+    for number in 0..chars.size.pow(size) {
+      list = List.filled_by(size, at => chars[number / chars.size.pow(at) % chars.size])
+      lesson = split("lesson Bo\npickup " + list.map(char => "{char}").join(""))[0]
+      items = lesson.items("pickup") catch mistake {
+        expect places_meant(list) is none and mistake.line == 2
+        expect mistake.message.contains("quote") or mistake.message.ends_with("an empty item")
+        continue
+      }
+
+      expect places_meant(list) == items.map(item => item.value)
+    }
+  }
+}
+
 test "a single value has to be given once" {
   lesson = split("lesson Bo\ncar manual\ncar automatic\nlength 1h")[0]
   expect lesson.required("length").value == "1h"

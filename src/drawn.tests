@@ -78,7 +78,7 @@ pub fn ordinary_week(seed: Int, request_count: Size) -> Week {
     dropoffs: some_places(edit rng),
   })
 
-  places: List<Text> = ["Mill Lane", "12 Elm Road", "Café"]
+  places: List<Text> = ["9 Oak Close, Leeds", "12 Elm Road, Leeds", "Mill Café"]
   Week { instructors, learners, requests, places, travel: roughly(15, 45, edit rng) }
 }
 

@@ -91,7 +91,13 @@ fn list_lines(keyword: Str, items: [Text], edit rng: random.Rng) -> List<Text> {
 }
 
 fn places(week: Week, ids: [PlaceId], edit rng: random.Rng) -> List<Text> {
-  ids.map(id => any_case(week.places[id], edit rng))
+  ids.map(id => place(any_case(week.places[id], edit rng), edit rng))
+}
+
+// A name with a comma needs quotes, and any other may have them.
+fn place(name: Str, edit rng: random.Rng) -> Text {
+  if not name.has(',') and rng.chance(0.7) { return name }
+  if rng.chance(0.5) { "\"{name}\"" } else { "“{name}”" }
 }
 
 fn any_case(name: Str, edit rng: random.Rng) -> Text {
