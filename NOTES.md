@@ -15,10 +15,6 @@
 - **Can one person be both an instructor and a learner?** We assume not, so `instructor Ann` and
   `learner Ann` are two people. A trainee who is entered as both can be booked twice at once, and
   even to teach herself. The alternatives are to refuse a shared name, or to treat it as one person.
-- **Can a place's name have a comma or a remark?** We assume not. `12 Elm Road, Leeds` is a choice of
-  two places, so it chains with `9 Oak Close, Leeds` at "Leeds". `Mill # by the gate` is one name,
-  as `Flat #2` is, and doesn't chain with `Mill`. The alternative is to declare places, as learners
-  are, and refuse any other. That would catch misspellings too.
 - **How close to the most lesson time is close enough?** We assume that a good search will do. It's
   weakest where the `travel` time is longer than a lesson, and where a chain runs over midnight, as
   every chain does if a break is longer than a night. An exact search would only suit small weeks.
@@ -33,6 +29,7 @@
 5. No instructor works too long without a break, and a gap that's too short isn't one.
 6. Every lesson is either booked or reported with a true reason, and none is left out that could
    be added to the schedule as it's printed.
+7. A quoted address is one place, and never chains with another by a part of its name.
 
 ## Other rules that a user would notice
 - Hours and times lie within one day, from 00:00 to 24:00, so no lesson runs over midnight. Those
@@ -49,5 +46,7 @@
 - An instructor's days without hours aren't printed, and those with hours but no lessons say so.
 - Names of people and places match whatever their case, their kind of space or apostrophe, and any
   invisible characters. The first spelling is the one that's printed.
+- Quotes have a meaning only in a list of places. Spaces just inside or outside them are ignored,
+  but an invisible character outside them is a mistake. A quoted name with nothing visible is empty.
 - Lines may end with LF, CR LF or CR. Nothing may follow `school` on its line.
 - Only the first mistake that's found in a file is reported.

@@ -49,7 +49,7 @@ lesson Bea
   length 1h30m
   car manual
   times Mon 09:00-12:00, Wed-Thu 14:00-18:00
-  pickup Elm Road, Station
+  pickup "12 Elm Road, Leeds", Station
   dropoff College
 ```
 
@@ -63,9 +63,17 @@ lesson Bea
 | `lesson` | all five | One lesson for that learner. It lies within one of its `times`, and starts and ends at any of its places. |
 
 Blocks can come in any order. Lists of times and places take commas, or the line can be repeated.
-Places match by name, whatever their case, so write `12 Elm Road` and not `Home`. Leave commas out
-of an address, since `12 Elm Road, Leeds` is a choice of two places. Use `-` in place of the file's
-name to read standard input. NOTES.md has the choices made where the spec was silent.
+Use `-` in place of the file's name to read standard input. NOTES.md has the choices made where the
+spec was silent.
+
+### Places
+
+Places match by name, whatever their case, so write `12 Elm Road` and not `Home`.
+
+**Put an address that has a comma in double quotes,** straight or curly. The `pickup` above is a
+choice of two places, and without its quotes it would be three. The quotes aren't part of the name,
+so `"Mill"` is `Mill`. Any other double quote in a list of places is a mistake, and so is an empty
+name in quotes.
 
 ## What's proved, and what's tested
 

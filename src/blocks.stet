@@ -11,6 +11,9 @@ pub table Kind | keywords: Str {
   lesson       | "length car times pickup dropoff"
 }
 
+// The lines whose items are places, which may be in quotes.
+const place_lists: List<Text> = ["pickup", "dropoff"]
+
 pub data Field { line: Int, keyword: Text, value: Text }
 
 // `name` is the rest of the block's first line.
@@ -85,7 +88,7 @@ pub fn Block.items(self, keyword: Str) -> List<Field> {
   var items = List<Field>()
   for field in @fields {
     if field.keyword != keyword { continue }
-    for part in field.value.split(',') {
+    for part in field.parts() {
       value = unicode.trim(part)
       if value.is_empty() { fail field.mistake("\"{keyword}\" has an empty item") }
       items.push(Field { line: field.line, keyword, value })
@@ -93,6 +96,43 @@ pub fn Block.items(self, keyword: Str) -> List<Field> {
   }
 
   items
+}
+
+fn Field.parts(self) -> List<Text> {
+  if not place_lists.has(@keyword) { return @value.split(',').map(part => copy part) }
+
+  straight = @value.replace("“", `"`).replace("”", `"`)
+  var parts = List<Text>(), rest = straight[..]
+  loop {
+    (part, after) = @cut_place(rest)
+    parts.push(part)
+    rest = after else return parts
+  }
+}
+
+// Returns the list's first place, without its quotes, and whatever follows the comma after it.
+fn Field.cut_place(self, list: Str) -> (Str, Str?) {
+  quoted = list.trim_start().strip_prefix(`"`) else {
+    (name, rest) = list.cut(',')
+    if name.has('"') {
+      fail @mistake("\"{@keyword}\" has a quote that doesn't start an item")
+    }
+
+    return (name, rest)
+  }
+
+  (name, some(after)) =
+    quoted.cut('"') else fail @mistake("\"{@keyword}\" has a quote that's never closed")
+  (extra, rest) = after.cut(',')
+  if not extra.is_blank() {
+    fail @mistake("\"{@keyword}\" needs a comma or the line's end after a closing quote")
+  }
+
+  if name.chars.all(char => char.is_space() or unicode.is_default_ignorable(char)) {
+    fail @mistake("\"{@keyword}\" has an empty name in quotes")
+  }
+
+  (name, rest)
 }
 
 pub fn Block.required_items(self, keyword: Str) -> List<Field> {

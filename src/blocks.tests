@@ -22,6 +22,26 @@ test "a list goes on over commas and repeated lines" {
   }
 }
 
+test "a mistake with quotes says what's wrong" {
+  (list, fault) = each(
+    (`Mill, “Park, Leeds`, "has a quote that's never closed"),
+    (`The "Mill"`, "has a quote that doesn't start an item"),
+    (`"Mill" # by the gate`, "needs a comma or the line's end after a closing quote"),
+    (`"Mill, Leeds, "Park, Leeds"`, "needs a comma or the line's end after a closing quote"),
+    (`Mill, ""`, "has an empty name in quotes"),
+    ("“\u{a0}\u{200b}”", "has an empty name in quotes"),
+  )
+  expect split("lesson Bo\ndropoff {list}")[0].items("dropoff") fails Mistake {
+    line: 2,
+    message: "\"dropoff\" {fault}",
+  }
+}
+
+test "quotes mean nothing in a list of times" {
+  items = split("lesson Bo\ntimes \"Mon, Tue”")[0].items("times")
+  expect items.map(item => item.value) == [`"Mon`, "Tue”"]
+}
+
 // What a list of places means, or none if it's a mistake. A comma is outside quotes if an even
 // number of them come before it.
 fn places_meant(list: [Char]) -> List<Text>? {
