@@ -134,6 +134,47 @@ test "an address with just one of its quotes is refused" with scenarios {
   expect_mistake(school + people + lessons, message)
 }
 
+test "a place that isn't on the school's list is refused" with scenarios {
+  listing = school + `places "12 Elm Road, Leeds", Mill` + "\n"
+  (pickup, unknown) = each(
+    ("12 Elm Road, Leeds", "12 Elm Road"),
+    ("Mill # by the gate", "Mill # by the gate"),
+    ("Leeds", "Leeds"),
+  )
+  lessons = lesson_blocks(["Bea | 1h | manual | Mon 09:00-10:00 | {pickup} | Mill"])
+  expect_mistake(
+    listing + people + lessons,
+    "line 14: \"{unknown}\" isn't one of the school's places",
+  )
+}
+
+test "that holds for a lesson that can't be booked, and for a list that comes last" with scenarios {
+  lessons = lesson_blocks(["Bea | 1h | automatic | Mon 09:00-10:00 | Mill | Mill, Staton"])
+  expect_mistake(
+    people + lessons + school + "places Mill, Station",
+    `line 12: "Staton" isn't one of the school's places`,
+  )
+}
+
+test "a place is printed as the school's list first spells it" with scenarios {
+  lessons = lesson_blocks([
+    `Bea | 1h | manual | Mon 09:00-10:00 | "12 elm road, leeds" | station`,
+    `Carl | 1h | manual | Mon 10:00-11:00 | STATION | mill`,
+  ])
+  list = """
+    places Station, "12 Elm Road, Leeds"
+    places Mill, Park, station
+    """
+  expect_plan(people + lessons + school + list, """
+    Ann, Monday: 2h
+      09:00-10:00  Bea   manual  12 Elm Road, Leeds -> Station
+      10:00-11:00  Carl  manual  Station -> Mill
+
+    Booked 2 of 2 lessons, 2h of 2h.
+
+    """)
+}
+
 test "a missing file or a wrong command line exits with 2" with scenarios {
   with_week("", () => {
     expect run_command("x")
