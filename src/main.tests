@@ -52,7 +52,7 @@ test "a week is planned from a file or standard input" with scenarios {
 
 // Takes a week from the file's text to the printed text, and holds that against the rules.
 fn expect_sound_output(week: Week, seed: Int, effort: Int) {
-  file = written.file(week, seed)
+  file = written.file(week, seed, lists_places: seed % 2 == 1)
   with_week(file.text, () => {
     run = run_command("week --effort {effort}")
     expect run.exit_code == 0 and run.stderr == ""

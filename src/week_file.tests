@@ -84,11 +84,50 @@ test "a week is read back, however it's written" (seed: u32) {
   expect with_places(parse(file.text), week.places) == with_places(file.meaning, week.places)
 }
 
-// Whether a file that has both names takes them for one. Places and people have to agree on that.
+// The planner never looks at a place's name, so it makes the same bookings from both weeks.
+test "a list of places changes nothing in the week but their spellings" (seed: u32) {
+  week = drawn.ordinary_week(seed, 8)
+  text = written.file(week, seed, lists_places: true).text
+  plain = parse(text.replace("  places ", "# places "))
+  spellings = plain.places.map(name => {
+    week.places.first_where(each => each.equals_no_case_ascii(name)) else panic("a known place")
+  })
+
+  expect parse(text) == Week { ..plain, places: spellings }
+}
+
+test "any place that's left off the list is reported, at a line that names it" (seed: u32) {
+  week = drawn.ordinary_week(seed, 4)
+  place = week.places[each(0..3)]
+  text = written.file(week, seed, lists_places: true).text.replace("\r\n", "\n")
+  lines = text.split_in(ascii_set("\r\n")).map(line => {
+    if line.starts_with("  places ") { line.replace(place, "Old {place}") } else { copy line }
+  })
+
+  _ = parse(lines.join("\n")) catch mistake {
+    line = lines[mistake.line - 1]
+    as_written = if line.contains(place) { place } else { place.upper_ascii() }
+    expect names_place(line, place)
+    expect mistake.message == "\"{as_written}\" isn't one of the school's places"
+    return
+  }
+
+  expect not lines.any(line => names_place(line, place))
+}
+
+fn names_place(line: Str, place: Str) -> Bool {
+  (line.starts_with("  pickup ") or line.starts_with("  dropoff "))
+    and line.lower_ascii().contains(place.lower_ascii())
+}
+
+// Whether a file that has both names takes them for one. Places, the school's list of them and
+// people have to agree on that.
 fn are_one_name(first: Str, second: Str) -> Bool {
   lesson = "lesson {first}\nlength 1h\ncar manual\ntimes Mon 09:00-10:00\n"
-  week = parse("learner {first}\ncap 1h\n{lesson}pickup {first}\ndropoff {second}")
-  is_one_place = week.places.size == 1
+  text = "learner {first}\ncap 1h\n{lesson}pickup {first}\ndropoff {second}"
+  is_one_place = parse(text).places.size == 1
+  listed: List<Text> = parse("{text}\nschool\nplaces {first}").places catch _ { [] }
+  expect listed == if is_one_place { [first] } else { [] }
   for heading in ["learner", "instructor"] {
     line = if heading == "learner" { "cap 1h" } else { "break 1h after 1h" }
     _ = parse("{heading} {first}\n{line}\n{heading} {second}\n{line}") catch mistake {

@@ -14,7 +14,7 @@ pub const day_names: List<Text> = [
 // lines.
 pub data File { text: Text, meaning: Week }
 
-pub fn file(week: Week, seed: Int) -> File {
+pub fn file(week: Week, seed: Int, lists_places: Bool = false) -> File {
   var rng = random.new(seed), meaning = week
   for edit instructor in meaning.instructors {
     instructor.shifts = joined_shifts(instructor.shifts)
@@ -26,6 +26,7 @@ pub fn file(week: Week, seed: Int) -> File {
   var school: List<Text> = ["school"]
   if shared_rule is some(rule) { school.push(break_line(rule, edit rng)) }
   if week.travel != 15 or rng.chance(0.5) { school.push("travel {length(week.travel, edit rng)}") }
+  if lists_places { school.append(places_lines(week, edit rng)) }
 
   // The kinds of block are mixed together, but each kind keeps its order.
   kinds: List<List<List<Text>>> = [
@@ -56,6 +57,13 @@ pub fn file(week: Week, seed: Int) -> File {
 
   endings = ["\n", "\r\n", "\r"]
   File { text: lines.join(endings[rng.below(endings.size)]), meaning }
+}
+
+// Lists each place once or twice, in any order, along with one that's never used.
+fn places_lines(week: Week, edit rng: random.Rng) -> List<Text> {
+  var names = week.places + rng.sample(week.places, rng.below(3)) + ["Depot"]
+  rng.shuffle(edit names)
+  list_lines("places", names.map(name => place(name, edit rng)), edit rng)
 }
 
 fn instructor_block(
