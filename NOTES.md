@@ -30,6 +30,7 @@
 6. Every lesson is either booked or reported with a true reason, and none is left out that could
    be added to the schedule as it's printed.
 7. A quoted address is one place, and never chains with another by a part of its name.
+8. If the file lists its places, no plan is printed while a lesson names any other.
 
 ## Other rules that a user would notice
 - Hours and times lie within one day, from 00:00 to 24:00, so no lesson runs over midnight. Those
@@ -45,7 +46,8 @@
   places that suit. The order of the file gives no priority, and work isn't shared out evenly.
 - An instructor's days without hours aren't printed, and those with hours but no lessons say so.
 - Names of people and places match whatever their case, their kind of space or apostrophe, and any
-  invisible characters. The first spelling is the one that's printed.
+  invisible characters. The first spelling is the one that's printed, and the school's list of
+  places counts as coming first.
 - Quotes have a meaning only in a list of places. Spaces just inside or outside them are ignored,
   but an invisible character outside them is a mistake. A quoted name with nothing visible is empty.
 - Lines may end with LF, CR LF or CR. Nothing may follow `school` on its line.

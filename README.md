@@ -37,6 +37,8 @@ file, with 2 for a wrong command line or a file that can't be read, and with 3 i
 school
   break 30m after 3h
   travel 20m
+  places "12 Elm Road, Leeds", Station
+  places College
 
 instructor Ann Price
   manual Mon-Fri 09:00-17:00
@@ -57,6 +59,7 @@ lesson Bea
 |-|-|-|
 | `school` | `break` | After at most this much work, an instructor needs a gap this long. |
 | | `travel` | How long it takes to get from one place to another between lessons. It's 15m if left out. |
+| | `places` | Every place that a lesson may name. If it's left out, any name is a place. |
 | `instructor` | `manual`, `automatic` | When they work with that kind of car. |
 | | `break` | Their own rule, in place of the school's. One of the two is needed. |
 | `learner` | `cap` | The most lesson time that they get in the week. |
@@ -74,6 +77,15 @@ Places match by name, whatever their case, so write `12 Elm Road` and not `Home`
 choice of two places, and without its quotes it would be three. The quotes aren't part of the name,
 so `"Mill"` is `Mill`. Any other double quote in a list of places is a mistake, and so is an empty
 name in quotes.
+
+**List the school's places to have slips caught.** With a `places` line anywhere under `school`, a
+pickup or drop-off that isn't on the list is a mistake, even in a lesson that could never be booked.
+A place may be listed twice or never used, and it's printed as the list first spells it. The list
+doesn't change what's booked.
+
+**Without the list, an unquoted comma, a remark or a misspelling goes unnoticed.** Unquoted,
+`12 Elm Road, Leeds` chains with `9 Oak Close, Leeds` at "Leeds", and `Mill # by the gate` and
+`Staton` are new places. The list is read in the same way, so its addresses need their quotes too.
 
 ## What's proved, and what's tested
 

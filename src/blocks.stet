@@ -5,14 +5,14 @@ import unicode
 pub data Mistake { line: Int, message: Text }
 
 pub table Kind | keywords: Str {
-  school       | "break travel"
+  school       | "break travel places"
   instructor   | "manual automatic break"
   learner      | "cap"
   lesson       | "length car times pickup dropoff"
 }
 
 // The lines whose items are places, which may be in quotes.
-const place_lists: List<Text> = ["pickup", "dropoff"]
+const place_lists: List<Text> = ["pickup", "dropoff", "places"]
 
 pub data Field { line: Int, keyword: Text, value: Text }
 

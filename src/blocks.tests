@@ -118,7 +118,7 @@ test "a line that doesn't belong is refused" {
 
   expect split("school\ncap 2h") fails Mistake {
     line: 2,
-    message: `"cap" isn't one of the school's lines (break, travel)`,
+    message: `"cap" isn't one of the school's lines (break, travel, places)`,
   }
 
   expect split("\ninstructor") fails Mistake {

@@ -8,7 +8,11 @@ import ./week {
 
 const default_travel = 15
 
-data School { breaks: BreakRule? = none, travel: Length = default_travel }
+data School {
+  breaks: BreakRule? = none,
+  travel: Length = default_travel,
+  places: Names = Names {},  // This is empty if the file doesn't list them.
+}
 
 // Names that read the same have the same key, whether they were typed or pasted.
 fn name_key(name: Str) -> Text {
@@ -48,7 +52,7 @@ pub fn parse(contents: [u8]) -> Week {
     learners: learners.map(block => read_learner(block)),
     requests: all
       .filter(block => block.kind == :lesson)
-      .map(block => read_request(block, learner_names, edit places)),
+      .map(block => read_request(block, learner_names, school, edit places)),
     places: places.spellings,
     travel: school.travel,
   }
@@ -76,6 +80,7 @@ fn read_school(schools: [Block]) -> School {
   var school = School {}
   if block.optional("break") is some(field) { school.breaks = read_break_rule(field) }
   if block.optional("travel") is some(field) { school.travel = read_length(field) }
+  for item in block.items("places") { _ = school.places.intern(item.value) }
   school
 }
 
@@ -100,7 +105,7 @@ fn read_learner(block: Block) -> Learner {
   Learner { name: block.name, cap }
 }
 
-fn read_request(block: Block, learners: Names, edit places: Names) -> Request {
+fn read_request(block: Block, learners: Names, school: School, edit places: Names) -> Request {
   learner =
     learners.find(block.name) else fail block.mistake("there's no learner called \"{block.name}\"")
   Request {
@@ -109,8 +114,8 @@ fn read_request(block: Block, learners: Names, edit places: Names) -> Request {
     length: read_length(block.required("length")),
     car: read_car(block.required("car")),
     times: read_spans(block.required_items("times")),
-    pickups: read_places(block.required_items("pickup"), edit places),
-    dropoffs: read_places(block.required_items("dropoff"), edit places),
+    pickups: read_places(block.required_items("pickup"), school, edit places),
+    dropoffs: read_places(block.required_items("dropoff"), school, edit places),
   }
 }
 
@@ -143,8 +148,16 @@ fn read_spans(items: [Field]) -> List<Span> {
   }))
 }
 
-fn read_places(items: [Field], edit places: Names) -> List<PlaceId> {
-  Set.of(items.map(item => PlaceId(places.intern(item.value)))).keys()
+fn read_places(items: [Field], school: School, edit places: Names) -> List<PlaceId> {
+  Set.of(items.map(item => PlaceId(places.intern(read_place(item, school))))).keys()
+}
+
+// Returns the place as the school's list spells it. Without a list, any name is a place.
+fn read_place(item: Field, school: School) -> Text {
+  if school.places.spellings.is_empty() { return item.value }
+  number = school.places.find(item.value)
+    else fail item.mistake("\"{item.value}\" isn't one of the school's places")
+  school.places.spellings[number]
 }
 
 fn expected(field: Field, wanted: Str) -> blocks.Mistake {

@@ -25,7 +25,16 @@ expect_near_best 30 25 400 93
 
 # The largest week that README.md mentions has about 4,000 requests.
 awk -v instructors=100 -v places=40 -v decoys=1200 -v seed=11 -f "$generator" > week
-for effort in 0 1; do
+for effort in 1 0; do
   "$PROGRAM" week --effort "$effort" > out
   awk -f "$audit" week out
 done
+
+# It gets the same plan if every place is an address on the school's list. The school moves to the
+# end, so that the lessons keep their lines.
+{
+  sed -e '1,2s/^/#/' -e 's/Place [0-9]*/"&, Leeds"/g' week
+  sed -n 1,2p week
+  awk 'BEGIN { for (n = 40; n >= 0; n--) print "  places \"Place " n ", Leeds\"" }'
+} > listed
+"$PROGRAM" listed --effort 0 | sed 's/, Leeds//g' | cmp - out
