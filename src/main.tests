@@ -175,6 +175,16 @@ test "a place is printed as the school's list first spells it" with scenarios {
     """)
 }
 
+test "a trainee isn't booked to teach herself" with scenarios {
+  lessons = lesson_blocks(["ann | 1h | manual | Mon 09:00-10:00 | Mill | Mill"])
+  trainee = "learner ann\ncap 1h\n"
+  (entries, message) = each(
+    (people + trainee, `line 9: "ann" is already on line 3`),
+    (trainee + people, `line 5: "Ann" is already on line 3`),
+  )
+  expect_mistake(school + entries + lessons, message)
+}
+
 test "a missing file or a wrong command line exits with 2" with scenarios {
   with_week("", () => {
     expect run_command("x")
