@@ -39,6 +39,13 @@ fn Names.intern(edit self, name: Str) -> Int {
 
 // Fails with a `blocks.Mistake`. The blocks can come in any order.
 pub fn parse(contents: [u8]) -> Week {
+  // The planner takes an instructor and a learner to be two people.
+  claim if succeeds {
+    every instructor in result.instructors {
+      every learner in result.learners { name_key(instructor.name) != name_key(learner.name) }
+    }
+  }
+
   all = blocks.split(contents)
   school = read_school(all.filter(block => block.kind == :school))
   instructors = all.filter(block => block.kind == :instructor)

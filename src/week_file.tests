@@ -120,6 +120,35 @@ fn names_place(line: Str, place: Str) -> Bool {
     and line.lower_ascii().contains(place.lower_ascii())
 }
 
+table Role   | line: Str {
+  instructor | "break 1h after 1h"
+  learner    | "cap 1h"
+}
+
+fn Role.block(self, name: Str) -> Text { "{@name} {name}\n{@line}\n" }
+
+data Entry { role: Role, person: Int, is_in_capitals: Bool }
+
+test "people are read if their names differ, or else the first repeat is reported" (
+  entries: List<Entry>,
+) {
+  names =
+    entries.map(entry => "{if entry.is_in_capitals { "BO" } else { "Bo" }} {entry.person % 8}")
+  text = List.filled_by(entries.size, at => entries[at].role.block(names[at])).join("")
+  for at, name in names {
+    earlier = names[..at].find_where(each => each.equals_no_case_ascii(name)) else continue
+    expect parse(text) fails Mistake {
+      line: 2 * at + 1,
+      message: "\"{name}\" is already on line {2 * earlier + 1}",
+    }
+
+    return
+  }
+
+  week = parse(text)
+  expect week.instructors.size + week.learners.size == entries.size
+}
+
 // Whether a file that has both names takes them for one. Places, the school's list of them and
 // people have to agree on that.
 fn are_one_name(first: Str, second: Str) -> Bool {
@@ -128,14 +157,15 @@ fn are_one_name(first: Str, second: Str) -> Bool {
   is_one_place = parse(text).places.size == 1
   listed: List<Text> = parse("{text}\nschool\nplaces {first}").places catch _ { [] }
   expect listed == if is_one_place { [first] } else { [] }
-  for heading in ["learner", "instructor"] {
-    line = if heading == "learner" { "cap 1h" } else { "break 1h after 1h" }
-    _ = parse("{heading} {first}\n{line}\n{heading} {second}\n{line}") catch mistake {
-      expect is_one_place and mistake.message.ends_with("is already on line 1")
-      continue
-    }
+  for earlier in Role.all {
+    for later in Role.all {
+      _ = parse(earlier.block(first) + later.block(second)) catch mistake {
+        expect is_one_place and mistake.message.ends_with("is already on line 1")
+        continue
+      }
 
-    expect not is_one_place
+      expect not is_one_place
+    }
   }
 
   is_one_place
