@@ -12,9 +12,6 @@
   `travel` time, which is 15 minutes if it doesn't.
 - **Do instructors share cars?** We assume not. The file says which kind of car each one has in
   which hours, and one who has both kinds at once changes between them in no time.
-- **Can one person be both an instructor and a learner?** We assume not, so `instructor Ann` and
-  `learner Ann` are two people. A trainee who is entered as both can be booked twice at once, and
-  even to teach herself. The alternatives are to refuse a shared name, or to treat it as one person.
 - **How close to the most lesson time is close enough?** We assume that a good search will do. It's
   weakest where the `travel` time is longer than a lesson, and where a chain runs over midnight, as
   every chain does if a break is longer than a night. An exact search would only suit small weeks.
@@ -31,6 +28,7 @@
    be added to the schedule as it's printed.
 7. A quoted address is one place, and never chains with another by a part of its name.
 8. If the file lists its places, no plan is printed while a lesson names any other.
+9. No plan has the same name as both an instructor and a learner.
 
 ## Other rules that a user would notice
 - Hours and times lie within one day, from 00:00 to 24:00, so no lesson runs over midnight. Those

@@ -69,6 +69,12 @@ Blocks can come in any order. Lists of times and places take commas, or the line
 Use `-` in place of the file's name to read standard input. NOTES.md has the choices made where the
 spec was silent.
 
+### People
+
+Two people need different names, whatever their case, even if one is an instructor and the other a
+learner. One person can't be planned in both roles, so a file that has `instructor Ann` and
+`learner ann` is refused.
+
 ### Places
 
 Places match by name, whatever their case, so write `12 Elm Road` and not `Home`.
@@ -110,9 +116,11 @@ These are **proved** of every plan, and need no check:
 - No lesson that's left out could be added, at any time, with any instructor or between any places,
   without changing another booking.
 
-The proofs start from the week once it has been read, and stop before the plan is turned into text.
-They take an instructor and a learner to be different people, even if they have the same name.
-They don't show that the planner always finishes with a plan. So these are **only tested**:
+It's also **proved** that no week is read in which an instructor's name matches a learner's. Which
+spellings match is only tested.
+
+The other proofs start from the week once it has been read, and stop before the plan is turned into
+text. They don't show that the planner always finishes with a plan. So these are **only tested**:
 
 - **That the planner's schedules pass the check, and that a reason names the last rule that the
   lesson got to.** Random weeks are compared with a slow model that tries every starting minute.

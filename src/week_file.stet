@@ -50,7 +50,14 @@ pub fn parse(contents: [u8]) -> Week {
   school = read_school(all.filter(block => block.kind == :school))
   instructors = all.filter(block => block.kind == :instructor)
   learners = all.filter(block => block.kind == :learner)
-  _ = distinct_names(instructors)
+  people = all.filter(block => block.kind is :instructor | :learner)
+  _ = distinct_names(people)
+  prove every block in instructors { people.has(block) and block.kind == :instructor }
+  prove every block in learners { people.has(block) and block.kind == :learner }
+  prove every a in instructors {
+    every b in learners { name_key(a.name) != name_key(b.name) }
+  }
+
   learner_names = distinct_names(learners)
 
   var places = Names {}
@@ -66,8 +73,19 @@ pub fn parse(contents: [u8]) -> Week {
 }
 
 fn distinct_names(people: [Block]) -> Names {
+  claim if succeeds {
+    every a in people {
+      every b in people { a == b or name_key(a.name) != name_key(b.name) }
+    }
+  }
+
   var names = Names {}
-  for person in people {
+  for at, person in people {
+    invariant every a in people[..at] { names.numbers.has(name_key(a.name)) }
+    invariant every a in people[..at] {
+      every b in people[..at] { a == b or name_key(a.name) != name_key(b.name) }
+    }
+
     if names.find(person.name) is some(earlier) {
       fail person.mistake("\"{person.name}\" is already on line {people[earlier].line}")
     }
@@ -92,6 +110,8 @@ fn read_school(schools: [Block]) -> School {
 }
 
 fn read_instructor(block: Block, school: School) -> Instructor {
+  claim if succeeds { result.name == block.name }
+
   var shifts = List<Shift>()
   for car in Transmission.all {
     for span in read_spans(block.items(car.name)) { shifts.push(Shift { span, car }) }
@@ -107,6 +127,8 @@ fn read_instructor(block: Block, school: School) -> Instructor {
 }
 
 fn read_learner(block: Block) -> Learner {
+  claim if succeeds { result.name == block.name }
+
   field = block.required("cap")
   cap = times.parse_minutes(field.value) else fail expected(field, "a time such as 3h, up to 168h")
   Learner { name: block.name, cap }
