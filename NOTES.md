@@ -1,29 +1,19 @@
 # Notes
 
 ## Open questions about the spec
-- **Does a chain run overnight?** We assume not. A day may start anywhere, once the gap over
-  midnight is as long as both a break and the `travel` time. Until then the chain goes on. Within a
-  day it holds across every gap, breaks included.
-- **Is a short gap work?** We assume so, as the safer reading. Work is timed by the clock, from the
-  first pickup after a break to the last drop-off before the next.
-- **Is the weekly cap a time or a number of lessons?** We assume a time.
-- **How soon can a learner be somewhere else?** The spec gives no travel times, but a drop-off at
-  10:00 and a pickup across town at 10:01 is two places at once in practice. So the file can set a
-  `travel` time, which is 15 minutes if it doesn't.
-- **Do instructors share cars?** We assume not. The file says which kind of car each one has in
-  which hours, and one who has both kinds at once changes between them in no time.
-- **How close to the most lesson time is close enough?** We assume that a good search will do. It's
-  weakest where the `travel` time is longer than a lesson, and where a chain runs over midnight, as
-  every chain does if a break is longer than a night. An exact search would only suit small weeks.
+None.
 
 ## Rules that must always hold
-1. Where one learner gets out is where that instructor's next learner gets in, unless a night (as
-   above) comes between them.
-2. No instructor and no learner is booked in two places at once.
+1. Where one learner gets out is where that instructor's next learner gets in, unless a night comes
+   between them. A night is a gap over midnight that's as long as both a break and the `travel`
+   time. Within a day the chain holds across every gap, breaks included.
+2. No instructor and no learner is booked in two places at once. A learner needs the `travel` time
+   between a drop-off and a pickup somewhere else.
 3. A lesson is what was asked for: the right transmission, length, times and places, with an
    instructor who is working then, and it's booked only once.
-4. No learner gets more than their weekly cap.
-5. No instructor works too long without a break, and a gap that's too short isn't one.
+4. No learner gets more than their weekly cap, which is a time and not a number of lessons.
+5. No instructor works too long without a break, and a gap that's too short isn't one. Such a gap is
+   work, which is timed from the first pickup after a break to the last drop-off before the next.
 6. Every lesson is either booked or reported with a true reason, and none is left out that could
    be added to the schedule as it's printed.
 7. A quoted address is one place, and never chains with another by a part of its name.
@@ -33,6 +23,7 @@
 ## Other rules that a user would notice
 - Hours and times lie within one day, from 00:00 to 24:00, so no lesson runs over midnight. Those
   of one day that touch or overlap are joined, an instructor's only if the car is the same kind.
+- Cars aren't shared. An instructor who has both kinds changes between them in no time.
 - Midnight isn't a break unless the gap around it is long enough. The week doesn't wrap round.
 - A lesson is never split or shortened, so one that's longer than an instructor may work without a
   break isn't given to them.
@@ -40,6 +31,9 @@
 - A reason is about the schedule as it's printed. Where several apply, it's the last rule that any
   instructor and time got to, in this order: the request's times, the car, the instructor's hours,
   the lesson's length, the cap, a free instructor, the chain, a free learner, the break.
+- A good search will do, so a plan needn't have the most lesson time possible. The search is weakest
+  where the `travel` time is longer than a lesson, and where a chain runs over midnight, as every
+  chain does if a break is longer than a night.
 - Among schedules with the same lesson time the choice is arbitrary, and so is the choice among
   places that suit. The order of the file gives no priority, and work isn't shared out evenly.
 - An instructor's days without hours aren't printed, and those with hours but no lessons say so.
