@@ -127,6 +127,9 @@ text. They don't show that the planner always finishes with a plan. So these are
   They have up to 5 instructors, 12 learners and 30 lessons, and reach every reason on every day.
 - **Reading the file and printing the plan.** Random weeks are written as files and run through the
   command. Every printed line is read back and held against the rules and the model.
+- **Quotes and the list of places.** Every list of up to seven letters, spaces, commas and quotes is
+  compared with a plain reading of the rule. In random files, a place that's left off the school's
+  list has to be reported, and a full list has to change nothing but spellings.
 - **Large weeks,** of up to 100 instructors and 4,100 requests. A script holds the printed lessons,
   gaps and totals against the file, and checks that each other request is reported. It doesn't
   judge the reasons.
