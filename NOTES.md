@@ -19,6 +19,11 @@ None.
 7. A quoted address is one place, and never chains with another by a part of its name.
 8. If the file lists its places, no plan is printed while a lesson names any other.
 9. No plan has the same name as both an instructor and a learner.
+10. A replanned week keeps all of these rules. No promise outranks them.
+11. Take the promises that still suit the file. If those of one instructor's day break no rule, among
+    themselves or with the rest, they're all kept, at any effort.
+12. No lesson changes without the manager being told: PLAN's lessons, less the `was` lines, plus the
+    `now` lines, are exactly the new plan's.
 
 ## Other rules that a user would notice
 - Hours and times lie within one day, from 00:00 to 24:00, so no lesson runs over midnight. Those
@@ -44,3 +49,13 @@ None.
   but an invisible character outside them is a mistake. A quoted name with nothing visible is empty.
 - Lines may end with LF, CR LF or CR. Nothing may follow `school` on its line.
 - Only the first mistake that's found in a file is reported.
+- A day that rule 11 protects is kept even if giving it up would save more promises elsewhere.
+- If a learner's promises that suit the file exceed their cap, each of them breaks a rule with the
+  rest. So does each that competes with others for too few requests.
+- A learner's promised time counts all their rows in PLAN, even those that are no longer asked for.
+- A row that's in PLAN twice is two promises, and one lesson keeps only one of them.
+- In PLAN, a lesson row belongs to the heading above it, and is a mistake if there's none. The
+  `Not booked` and `Changes` sections run to the next line that isn't indented. A sum may be wrong,
+  and a heading's may be left out, but other words in its place are a mistake.
+- A missing `Booked` line is reported at PLAN's last line.
+- A `was` line spells the names as PLAN does, and the day, hours and car as the program does.
