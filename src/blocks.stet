@@ -19,10 +19,15 @@ pub data Field { line: Int, keyword: Text, value: Text }
 // `name` is the rest of the block's first line.
 pub data Block { line: Int, kind: Kind, name: Text, fields: List<Field> = [] }
 
+// Returns a file without its byte-order mark, and with LF for each kind of line ending.
+pub fn with_plain_lines(contents: [u8]) -> List<u8> {
+  unmarked = contents.strip_prefix("\u{feff}") else contents
+  unmarked.replace("\r\n", "\n").replace("\r", "\n")
+}
+
 pub fn split(contents: [u8]) -> List<Block> {
   var blocks = List<Block>(), line = 0
-  unmarked = contents.strip_prefix("\u{feff}") else contents
-  for bytes in unmarked.replace("\r\n", "\n").replace("\r", "\n").split('\n') {
+  for bytes in with_plain_lines(contents).split('\n') {
     line += 1
     text = unicode.trim(bytes.utf8() else fail Mistake { line, message: "this isn't UTF-8 text" })
     if text.is_empty() or text.starts_with("#") { continue }

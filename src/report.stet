@@ -83,3 +83,6 @@ fn totals_text(week: Week, plan: Plan) -> Text {
 }
 
 fn total_minutes(bookings: [Booking]) -> Int { bookings.sum(booking => booking.span.minutes()) }
+
+// A name as a lesson's row shows it, which is safe to send to a terminal.
+pub fn cell_text(name: Str) -> Text { unicode.format_table([[name]], []).trim_suffix("\n") }

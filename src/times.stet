@@ -61,18 +61,24 @@ pub fn parse_spans(text: Str) -> List<Span>? {
   (first_name, last_name) = days.cut('-')
   first = try parse_day(first_name)
   last = try parse_day(last_name else first_name)
-  (from, some(until)) = hours.cut('-') else return none
-  start = try parse_clock(from)
-  end = try parse_clock(until)
-  if last < first or end <= start { return none }
-
-  List.filled_by(last - first + 1, offset => {
-    midnight = (first + offset) * minutes_per_day
-    Span { start: midnight + start, end: midnight + end }
-  })
+  monday = try parse_hours(hours)
+  if last < first { return none }
+  List.filled_by(last - first + 1, offset => monday.days_later(first + offset))
 }
 
-fn parse_day(text: Str) -> Int? {
+// Reads "09:00-12:00", as those hours on Monday.
+pub fn parse_hours(text: Str) -> Span? {
+  (from, some(until)) = text.cut('-') else return none
+  start = try parse_clock(from)
+  end = try parse_clock(until)
+  if start < end { Span { start, end } } else { none }
+}
+
+pub fn Span.days_later(self, days: Int) -> Span {
+  Span { start: @start + days * minutes_per_day, end: @end + days * minutes_per_day }
+}
+
+pub fn parse_day(text: Str) -> Int? {
   day_names.find_where(name => {
     text.equals_no_case_ascii(name) or text.equals_no_case_ascii(name.first_bytes(3))
   })

@@ -15,7 +15,7 @@ data School {
 }
 
 // Names that read the same have the same key, whether they were typed or pasted.
-fn name_key(name: Str) -> Text {
+pub fn name_key(name: Str) -> Text {
   var visible = ""
   for char in name.chars {
     if unicode.is_default_ignorable(char) { continue }

@@ -1,0 +1,160 @@
+// Reads the promises out of a plan that was printed earlier, and that the manager may have edited.
+import printf
+import unicode
+import ./blocks { Mistake }
+import ./promises { Lesson, Promise, Spelling }
+import ./report
+import ./times { Span }
+import ./week { InstructorId, LearnerId, PlaceId, Transmission, Week }
+import ./week_file { name_key }
+
+data Heading { instructor: Text, day: Int }
+
+// The part of the plan that a line is in.
+type Section = day(Heading) | ignored | neither
+
+// Fails with a `blocks.Mistake`. The promises are in the plan's order.
+pub fn parse(week: Week, contents: [u8]) -> List<Promise> {
+  known = Known(week)
+  var promised = List<Promise>(), section = Section.neither, has_totals = false, line = 0
+  plain = blocks.with_plain_lines(contents)
+  for bytes in (plain.strip_suffix("\n") else plain).split('\n') {
+    line += 1
+    indented = bytes.utf8() else fail Mistake { line, message: "this isn't UTF-8 text" }
+    text = unicode.trim(indented)
+    if text.is_empty() or is_gap(text) { continue }
+    if section is :ignored and not indented.starts_with(text) { continue }
+
+    if section is :day(heading) and read_row(week, known, heading, text) is some(promise) {
+      promised.push(promise)
+    } else if read_heading(text) is some(heading) {
+      section = :day(heading)
+    } else if text == "Not booked" or text == "Changes" {
+      section = :ignored
+    } else if is_booked_line(text) or is_kept_line(text) {
+      section = :neither
+      has_totals = has_totals or is_booked_line(text)
+    } else {
+      fail Mistake { line, message: "expected {example_in(section)}, but found \"{text}\"" }
+    }
+  }
+
+  if not has_totals {
+    fail Mistake { line: max(line, 1), message: "this plan has no \"Booked\" line" }
+  }
+
+  promised
+}
+
+table example_in(section: Section) -> Str {
+  :day(_) => `a lesson such as "09:00-10:00  Bea  manual  Mill -> Park"`
+  else    => `a day's heading such as "Ann, Monday: 1h"`
+}
+
+fn is_gap(text: Str) -> Bool {
+  [hours, "(break)" | "(wait)"] = unicode.words(text) else return false
+  times.parse_hours(hours) is not none
+}
+
+// A name may have commas and colons, so this reads from the right.
+fn read_heading(text: Str) -> Heading? {
+  (who_and_when, some(after)) = text.cut_last(':') else return none
+  (instructor, some(day)) = who_and_when.cut_last(',') else return none
+  sum = unicode.trim(after)
+  if instructor.is_empty() or not (sum == "no lessons" or is_sum(sum)) { return none }
+  Heading { instructor: unicode.trim(instructor), day: try times.parse_day(unicode.trim(day)) }
+}
+
+// A count or a time, whatever its value.
+fn is_sum(text: Str) -> Bool {
+  text.chars.all(char => char is '0'..='9' | 'h' | 'm' | ',' | ' ')
+}
+
+fn is_booked_line(text: Str) -> Bool {
+  words = unicode.words(text.trim_suffix("."))
+  ["Booked", booked, "of", asked, "lesson," | "lessons,", time, "of", total] =
+    words else return false
+  [booked, asked, time, total].all(word => is_sum(word))
+}
+
+fn is_kept_line(text: Str) -> Bool {
+  words = unicode.words(text.trim_suffix("."))
+  ["Kept", kept, "of", total, "promised", "lesson" | "lessons"] = words else return false
+  is_sum(kept) and is_sum(total)
+}
+
+fn read_row(week: Week, known: Known, heading: Heading, text: Str) -> Promise? {
+  cells = text.split_text("  ").map(cell => unicode.trim(cell)).filter(cell => not cell.is_empty())
+  if cells.size < 3 { return none }
+  span = (try times.parse_hours(cells[0])).days_later(heading.day)
+
+  // A name is usually one cell. But printing drops some invisible characters, and so may leave one
+  // with two spaces in a row, or with nothing.
+  car_at = 2 + (cells[2..].find_where(cell => read_car(cell) is not none) else -1)
+  car = try read_car(cells[car_at])
+  learner = cells[1..car_at].join("  ")
+  if not known.learners.is_name(learner) { return none }
+
+  // A place's name may have an arrow of its own, so the reading that was asked for is preferred.
+  parts = cells[car_at + 1..].join("  ").split_text("->").map(part => copy part)
+  var readings = List<Promise>()
+  for arrow in 1..parts.size {
+    spelling = Spelling {
+      learner,
+      instructor: heading.instructor,
+      pickup: unicode.trim(parts[..arrow].join("->")),
+      dropoff: unicode.trim(parts[arrow..].join("->")),
+    }
+
+    if known.places.is_name(spelling.pickup) and known.places.is_name(spelling.dropoff) {
+      readings.push(Promise { lesson: known.lesson(spelling, span, car), spelling })
+    }
+  }
+
+  if readings.size <= 1 { return readings.pop() }
+  readings.first_where(each => week.requests.any(request => each.lesson.is_allowed_by(request)))
+    else readings[0]
+}
+
+fn read_car(cell: Str) -> Transmission? { Transmission.from_name(cell.lower_ascii()) }
+
+// Finds a name's position in one of the week's lists.
+type Directory { numbers: Map<Text, Int> }
+
+// A name with a control character isn't printed as it's written, so it's found by either form.
+fn Directory.new(names: [Text], printed: fn(Str) -> Text) -> Directory {
+  var numbers = Map<Text, Int>()
+  for number, name in names { numbers[name_key(printed(name))] = number }
+  for number, name in names { numbers[name_key(name)] = number }
+  Directory { numbers }
+}
+
+fn Directory.find(self, name: Str) -> Int? { @numbers.get(name_key(name)) }
+
+fn Directory.is_name(self, text: Str) -> Bool {
+  not (text.is_empty() or text.contains("  ")) or @find(text) is not none
+}
+
+type Known { learners: Directory, instructors: Directory, places: Directory }
+
+fn Known.new(week: Week) -> Known {
+  Known {
+    learners: Directory(week.learners.map(each => each.name), name => report.cell_text(name)),
+    instructors: Directory(
+      week.instructors.map(each => each.name),
+      name => printf.replace_control_chars(name),
+    ),
+    places: Directory(week.places, name => report.cell_text(name)),
+  }
+}
+
+fn Known.lesson(self, spelling: Spelling, span: Span, car: Transmission) -> Lesson {
+  Lesson {
+    learner: @learners.find(spelling.learner).map(number => LearnerId(number)),
+    instructor: @instructors.find(spelling.instructor).map(number => InstructorId(number)),
+    span,
+    car,
+    pickup: @places.find(spelling.pickup).map(number => PlaceId(number)),
+    dropoff: @places.find(spelling.dropoff).map(number => PlaceId(number)),
+  }
+}

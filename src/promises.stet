@@ -1,0 +1,38 @@
+// The lessons of an earlier plan, which learners have been told of, and how they stand to the week.
+import ./times { Span }
+import ./week { Booking, InstructorId, LearnerId, PlaceId, Request, Transmission, Week }
+
+// A lesson as a plan shows it, which doesn't say which request it serves. A person or a place is
+// none if the week no longer has them.
+pub data Lesson {
+  learner: LearnerId?,
+  instructor: InstructorId?,
+  span: Span,
+  car: Transmission,
+  pickup: PlaceId?,
+  dropoff: PlaceId?,
+}
+
+pub data Spelling { learner: Text, instructor: Text, pickup: Text, dropoff: Text }
+
+pub data Promise { lesson: Lesson, spelling: Spelling }
+
+pub fn lesson_of(week: Week, booking: Booking) -> Lesson {
+  Lesson {
+    learner: booking.learner,
+    instructor: booking.instructor,
+    span: booking.span,
+    car: week.requests[booking.request].car,
+    pickup: booking.pickup,
+    dropoff: booking.dropoff,
+  }
+}
+
+pub fn Lesson.is_allowed_by(self, request: Request) -> Bool {
+  @learner == request.learner
+    and @span.minutes() == request.length
+    and @car == request.car
+    and request.times.any(time => time.contains(@span))
+    and request.pickups.any(place => @pickup == place)
+    and request.dropoffs.any(place => @dropoff == place)
+}
