@@ -1,6 +1,6 @@
 // The lessons of an earlier plan, which learners have been told of, and how they stand to the week.
 import ./times { Span }
-import ./week { Booking, InstructorId, LearnerId, PlaceId, Request, Transmission, Week }
+import ./week { Booking, InstructorId, LearnerId, PlaceId, Request, RequestId, Transmission, Week }
 
 // A lesson as a plan shows it, which doesn't say which request it serves. A person or a place is
 // none if the week no longer has them.
@@ -35,4 +35,18 @@ pub fn Lesson.is_allowed_by(self, request: Request) -> Bool {
     and request.times.any(time => time.contains(@span))
     and request.pickups.any(place => @pickup == place)
     and request.dropoffs.any(place => @dropoff == place)
+}
+
+pub fn Lesson.requests_allowing(self, week: Week) -> List<RequestId> {
+  var found = List<RequestId>()
+  for id: RequestId, request in week.requests {
+    if @is_allowed_by(request) { found.push(id) }
+  }
+
+  found
+}
+
+pub fn Lesson.has_instructor(self, week: Week) -> Bool {
+  who = @instructor else return false
+  week.instructors[who].shifts.any(shift => shift.car == @car and shift.span.contains(@span))
 }

@@ -1,11 +1,16 @@
-// The printed plan: each instructor's days, the lessons that don't fit, and the totals.
+// The printed plan: each instructor's days, the lessons that don't fit, any changes, and the
+// totals.
 import printf
 import unicode
+import ./changes { Changes }
 import ./planner { LeftOut, Plan }
+import ./promises { Promise, Spelling }
 import ./times { Span, minutes_text }
-import ./week { Booking, Instructor, InstructorId, Week }
+import ./week { Booking, Instructor, InstructorId, Transmission, Week }
+import ./week_file { name_key }
 
-pub fn text(week: Week, plan: Plan) -> Text {
+// `promised` is none for a fresh plan.
+pub fn text(week: Week, plan: Plan, promised: List<Promise>? = none) -> Text {
   var sections = List<Text>()
   for who: InstructorId, instructor in week.instructors {
     diary = plan.bookings.filter(booking => booking.instructor == who)
@@ -21,7 +26,17 @@ pub fn text(week: Week, plan: Plan) -> Text {
     sections.push("Not booked\n" + lines.join(""))
   }
 
-  sections.push(totals_text(week, plan))
+  var totals = totals_text(week, plan)
+  if promised is some(all) {
+    changed = changes.between(all, plan.bookings.map(each => promises.lesson_of(week, each)))
+    if not changed.was.is_empty() or not changed.now.is_empty() {
+      sections.push(changes_text(week, plan, all, changed))
+    }
+
+    totals.add("Kept {all.size - changed.was.size} of {all.size.with_noun("promised lesson")}.\n")
+  }
+
+  sections.push(totals)
   sections.join("\n")
 }
 
@@ -73,6 +88,49 @@ fn reason_text(week: Week, plan: Plan, left_out: LeftOut) -> Text {
       + "{minutes_text(week.travel)} of one elsewhere"
     :needs_break => "wherever it would fit, the instructor would work too long without a break"
   }
+}
+
+fn changes_text(week: Week, plan: Plan, promised: [Promise], changed: Changes) -> Text {
+  plan_order = Set.of(promised.map(promise => name_key(promise.spelling.learner))).keys()
+  used = changed.requests_of_kept(week, plan.bookings)
+
+  // Each line goes with its place in the order: by learner, `was` before `now`, and then by time.
+  var lines = List<((Int, Int, Int), Text)>()
+  for promise in changed.was {
+    lesson = promise.lesson
+    rank = if lesson.learner is some(learner) {
+      Int(learner)
+    } else {
+      key = name_key(promise.spelling.learner)
+      week.learners.size + (plan_order.find(key) else panic("the promise is in the plan"))
+    }
+
+    reason = changes.why_lost(week, used, lesson).words
+    line = "{change_line(promise.spelling, "was", lesson.span, lesson.car)} ({reason})"
+    lines.push(((rank, 0, lesson.span.start), line))
+  }
+
+  for booking in plan.bookings {
+    if used.has(booking.request) { continue }
+    spelling = Spelling {
+      learner: week.learners[booking.learner].name,
+      instructor: week.instructors[booking.instructor].name,
+      pickup: week.places[booking.pickup],
+      dropoff: week.places[booking.dropoff],
+    }
+
+    line = change_line(spelling, "now", booking.span, week.requests[booking.request].car)
+    lines.push(((Int(booking.learner), 1, booking.span.start), line))
+  }
+
+  "Changes\n" + lines.sorted_by(each => each.0).map(each => "  {each.1}\n").join("")
+}
+
+fn change_line(names: Spelling, verb: Str, span: Span, car: Transmission) -> Text {
+  when = "{span.day_name().first_bytes(3)} {span.hours_text()}"
+  instructor = printf.replace_control_chars(names.instructor)
+  trip = "{cell_text(names.pickup)} -> {cell_text(names.dropoff)}"
+  "{cell_text(names.learner)}: {verb} {when} with {instructor}, {car.name}, {trip}"
 }
 
 fn totals_text(week: Week, plan: Plan) -> Text {

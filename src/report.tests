@@ -1,3 +1,4 @@
+import ./plan_file
 import ./reasons { Reason }
 import ./samples { booking, week_of }
 import ./week { RequestId }
@@ -66,4 +67,48 @@ test "names can't send control codes to the terminal" {
   lesson = "B\u{1b} | 1h | manual | Mon 09:00-10:00 | C\u{1b} | C\u{1b}"
   week = week_of(people, [lesson, lesson])
   expect not text(week, planner.plan(week, 0)).contains("\u{1b}")
+}
+
+test "changes are listed by learner, with the first reason that applies" {
+  week = school()
+  promised = plan_file.parse(week, """
+    ann, Monday:
+      16:00-17:00  Yan         manual  Mill -> Mill
+      15:00-16:00  Al\u{1b}    manual  Mill -> Mill
+      14:00-15:00  YAN         manual  Mill -> Moon
+      12:00-13:30  zoë müller  manual  park -> pier
+      09:00-10:00  Bo          manual  Mill -> Park
+      09:00-10:00  BO          manual  Mill -> Park
+      08:00-08:45  Bo          automatic  Mill -> Mill
+    Raj, Wednesday:
+      09:00-09:45  Bo          automatic  Mill -> Mill
+    Booked 0 of 0 lessons, 0m of 0m.
+    """)
+  bookings = [
+    booking(week, 0, "Ann | Mon 09:00-10:00 | Mill | Park"),
+    booking(week, 1, "Ann | Mon 10:00-11:30 | Park | Pier"),
+    booking(week, 3, "Ann | Wed 09:00-09:45 | Mill | Mill"),
+  ]
+  expect text(week, Plan { bookings, left_out: [] }, promised).cut_text("Changes\n").1 == """
+      Bo: was Mon 08:00-08:45 with ann, automatic, Mill -> Mill (no longer asked for)
+      BO: was Mon 09:00-10:00 with ann, manual, Mill -> Park (no longer asked for)
+      Bo: was Wed 09:00-09:45 with Raj, automatic, Mill -> Mill (the instructor isn't available)
+      Bo: now Wed 09:00-09:45 with Ann, automatic, Mill -> Mill
+      zoë müller: was Mon 12:00-13:30 with ann, manual, park -> pier (no longer fits with the other lessons)
+      Zoë Müller: now Mon 10:00-11:30 with Ann, manual, Park -> Pier
+      YAN: was Mon 14:00-15:00 with ann, manual, Mill -> Moon (no longer asked for)
+      Yan: was Mon 16:00-17:00 with ann, manual, Mill -> Mill (no longer asked for)
+      Al\u{fffd}: was Mon 15:00-16:00 with ann, manual, Mill -> Mill (no longer asked for)
+
+    Booked 3 of 5 lessons, 3h15m of 5h15m.
+    Kept 1 of 8 promised lessons.
+
+    """
+}
+
+test "a plan that changes nothing only gains a last line" {
+  week = school()
+  plan = Plan { bookings: [booking(week, 0, "Ann | Mon 09:00-10:00 | Mill | Park")], left_out: [] }
+  fresh = text(week, plan)
+  expect text(week, plan, plan_file.parse(week, fresh)) == fresh + "Kept 1 of 1 promised lesson.\n"
 }
