@@ -70,14 +70,16 @@ pub fn objection(week: Week, others: [Booking], added: Booking) -> Reason? {
   none
 }
 
-fn in_order(bookings: [Booking]) -> List<Booking> { bookings.sorted_by(each => each.span.start) }
+pub fn in_order(bookings: [Booking]) -> List<Booking> {
+  bookings.sorted_by(each => each.span.start)
+}
 
 // Two lessons that share any minute share the first minute of one of them.
-fn has_clash(bookings: [Booking]) -> Bool {
+pub fn has_clash(bookings: [Booking]) -> Bool {
   bookings.any(one => bookings.count(each => is_during(each, one.span.start)) > 1)
 }
 
-fn has_broken_chain(sorted: [Booking], rule: BreakRule, travel: Int) -> Bool {
+pub fn has_broken_chain(sorted: [Booking], rule: BreakRule, travel: Int) -> Bool {
   any at in 1..sorted.size {
     (a, b) = (sorted[at - 1], sorted[at])
     gap = b.span.start - a.span.end
@@ -86,7 +88,7 @@ fn has_broken_chain(sorted: [Booking], rule: BreakRule, travel: Int) -> Bool {
   }
 }
 
-fn has_rush(sorted: [Booking], travel: Int) -> Bool {
+pub fn has_rush(sorted: [Booking], travel: Int) -> Bool {
   any at, b in sorted {
     sorted[..at].any(a => a.dropoff != b.pickup and b.span.start - a.span.end < travel)
   }

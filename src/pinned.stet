@@ -1,0 +1,139 @@
+// A week with its promises. Each promise that still suits the file becomes a pin: an extra request
+// that allows just that lesson. So the code that times and chains requests works on promises too.
+import ./matching { Matching }
+import ./promises { Lesson, Promise }
+import ./week { Booking, Instructor, LearnerId, Request, RequestId, Week }
+
+pub type Pinned {
+  pub readonly week: Week,  // The file's requests come first, and then the pins.
+  pub readonly first_pin: Int,
+  pub readonly pins: List<Booking>,  // The one way to book each pin.
+
+  // For each request, those of the file's that it may use up. Unless it's a pin, that's itself.
+  pub readonly choices: List<List<RequestId>>,
+  pub readonly promised_minutes: SideTable<LearnerId, Int>,
+  firm: Set<RequestId>,
+}
+
+pub fn Pinned.new(file: Week, promised: [Promise]) -> Pinned {
+  var week = copy file, pins = List<Booking>()
+  var choices = List<List<RequestId>>.filled_by(file.requests.size, at => [RequestId(at)])
+  var promised_minutes = SideTable<LearnerId, Int>.filled(file.learners, 0)
+  for promise in promised {
+    lesson = promise.lesson
+    promised_minutes[lesson.learner else continue] += lesson.span.minutes()
+    pin = as_booking(lesson, RequestId(week.requests.size)) else continue
+    allowing = lesson.requests_allowing(file)
+    if allowing.is_empty() or not lesson.has_instructor(file) { continue }
+
+    week.requests.push(Request {
+      ..file.requests[allowing[0]],
+      times: [pin.span],
+      pickups: [pin.pickup],
+      dropoffs: [pin.dropoff],
+    })
+
+    pins.push(pin)
+    choices.push(allowing)
+  }
+
+  firm = firm_pins(week, pins, choices)
+  Pinned { week, first_pin: file.requests.size, pins, choices, promised_minutes, firm }
+}
+
+fn as_booking(lesson: Lesson, request: RequestId) -> Booking? {
+  Booking {
+    request,
+    learner: try lesson.learner,
+    instructor: try lesson.instructor,
+    span: lesson.span,
+    pickup: try lesson.pickup,
+    dropoff: try lesson.dropoff,
+  }
+}
+
+pub fn Pinned.is_pin(self, id: RequestId) -> Bool { Int(id) >= @first_pin }
+
+// Whether this is a pin that has to be kept, because no pin of its instructor's day breaks a rule.
+pub fn Pinned.is_firm(self, id: RequestId) -> Bool { @firm.has(id) }
+
+fn firm_pins(week: Week, pins: [Booking], choices: [List<RequestId>]) -> Set<RequestId> {
+  var at_fault = Set<RequestId>()
+  for _, taken in pins.group_by(pin => pin.learner) {
+    at_fault.extend(learner_faults(week, taken, choices))
+  }
+
+  for who, taught in pins.group_by(pin => pin.instructor) {
+    diary = taught.sorted_by(pin => pin.span.start)
+    at_fault.extend(diary_faults(week, week.instructors[who], diary))
+  }
+
+  spoiled_days = Set.of(
+    pins.filter(pin => at_fault.has(pin.request)).map(pin => (pin.instructor, pin.span.day()))
+  )
+  firm = pins.filter(pin => not spoiled_days.has((pin.instructor, pin.span.day())))
+  Set.of(firm.map(pin => pin.request))
+}
+
+// Those of one learner's pins that exceed their cap, clash, or compete for too few requests.
+fn learner_faults(week: Week, pins: [Booking], choices: [List<RequestId>]) -> List<RequestId> {
+  if pins.sum(pin => pin.span.minutes()) > week.learners[pins[0].learner].cap {
+    return pins.map(pin => pin.request)
+  }
+
+  var faults = List<RequestId>(), matching = Matching()
+  for pin in pins {
+    if pins.any(other => other != pin and not can_take_both(week, pin, other)) {
+      faults.push(pin.request)
+    }
+
+    matching.add(choices, Int(pin.request)) catch shortage {
+      faults.append(shortage.lessons.map(number => RequestId(number)))
+    }
+  }
+
+  faults
+}
+
+pub fn can_take_both(week: Week, a: Booking, b: Booking) -> Bool {
+  week.can_follow(a, b) or week.can_follow(b, a)
+}
+
+// Those of one instructor's pins that overlap the next, don't chain with it, or leave no break.
+fn diary_faults(week: Week, instructor: Instructor, diary: [Booking]) -> List<RequestId> {
+  var faults = overworking(instructor, diary)
+  for at in 1..diary.size {
+    (a, b) = (diary[at - 1], diary[at])
+    if a.span.end > b.span.start or not can_link(week, a, b) {
+      faults.extend([a.request, b.request])
+    }
+  }
+
+  faults
+}
+
+// Whether the chain lets an instructor go straight from one of these lessons to the other.
+pub fn can_link(week: Week, first: Booking, second: Booking) -> Bool {
+  first.dropoff == second.pickup
+    or not week.is_one_chain(week.instructors[first.instructor], first.span, second.span)
+}
+
+// The lessons that begin or end too long a time without a break. `diary` is in order of time.
+pub fn overworking(instructor: Instructor, diary: [Booking]) -> List<RequestId> {
+  var found = List<RequestId>(), first = 0, end = 0
+  for at, lesson in diary {
+    end = max(end, lesson.span.end)
+    if diary.get(at + 1) is some(next) and next.span.start - end < instructor.breaks.length {
+      continue
+    }
+
+    for each in diary[first..=at] {
+      longest = max(each.span.end - diary[first].span.start, end - each.span.start)
+      if longest > instructor.breaks.after { found.push(each.request) }
+    }
+
+    first = at + 1
+  }
+
+  found
+}

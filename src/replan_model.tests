@@ -1,0 +1,87 @@
+// A slow, plain model of the rules for promises, written apart from the program's.
+import ./model
+import ./promises { Lesson, Promise }
+import ./week { Booking, RequestId, Week }
+
+pub fn is_booked_as(week: Week, lesson: Lesson, booking: Booking) -> Bool {
+  lesson.learner == booking.learner
+    and lesson.instructor == booking.instructor
+    and lesson.span == booking.span
+    and lesson.car == week.requests[booking.request].car
+    and lesson.pickup == booking.pickup
+    and lesson.dropoff == booking.dropoff
+}
+
+// The ways to keep a promise, one for each request that allows it. There are none unless it suits.
+fn ways(week: Week, lesson: Lesson) -> List<Booking> {
+  ids = List
+    .filled_by(week.requests.size, at => RequestId(at))
+    .filter(id => week.requests[id].learner == lesson.learner)
+  ids.flat_map(id => model.choices(week, id)).filter(each => {
+    is_booked_as(week, lesson, each)
+      and model.objection(week, [], each) is not some(:no_car | :no_shared_hours)
+  })
+}
+
+// The most of these promises that can have a request each.
+fn most_served(wanting: [List<Booking>], used: [RequestId] = []) -> Int {
+  first = wanting.first() else return 0
+  var most = 0
+  for way in first {
+    if used.has(way.request) { continue }
+    most = max(most, 1 + most_served(wanting[1..], used + [way.request]))
+    if most == wanting.size { return most }
+  }
+
+  max(most, most_served(wanting[1..], used))
+}
+
+// The promises that have to be kept: those that suit, on a day where none breaks a rule.
+pub fn guaranteed(week: Week, promised: [Promise]) -> List<Lesson> {
+  suiting = promised.filter(each => not ways(week, each.lesson).is_empty()).map(each => each.lesson)
+  all = suiting.map(lesson => ways(week, lesson))
+  faulty = List.filled_by(all.size, at => at).filter(at => breaks_a_rule(week, all, at))
+  suiting.filter(lesson => {
+    not faulty.any(at => {
+      suiting[at].instructor == lesson.instructor and suiting[at].span.day() == lesson.span.day()
+    })
+  })
+}
+
+fn breaks_a_rule(week: Week, all: [List<Booking>], at: Int) -> Bool {
+  own = all[at][0]
+  rivals = (all[..at] + all[at + 1..]).filter(each => each[0].learner == own.learner)
+  if most_served(rivals + [all[at]]) == most_served(rivals) { return true }
+
+  taken = rivals.map(each => each[0])
+  if (taken + [own]).sum(each => each.span.minutes()) > week.learners[own.learner].cap {
+    return true
+  }
+
+  if taken.any(other => {
+    pair = model.in_order([own, other])
+    model.has_clash(pair) or model.has_rush(pair, week.travel)
+  }) {
+    return true
+  }
+
+  rule = week.instructors[own.instructor].breaks
+  diary = model.in_order(all.map(each => each[0]).filter(each => each.instructor == own.instructor))
+  here = diary.find(own) else panic("the promise is in its diary")
+  if diary.count(each => each.span.overlap(own.span) is not none) > 1 { return true }
+  if model.has_broken_chain(diary[max(0, here - 1)..min(diary.size, here + 2)], rule, week.travel) {
+    return true
+  }
+
+  // Its stretch of work goes on for too long before it ends, or after it starts.
+  var from = Int(own.span.start), until = Int(own.span.end)
+  for _ in diary {
+    for each in diary {
+      if each.span.end + rule.length > from and each.span.start < until + rule.length {
+        (from, until) = (min(from, each.span.start), max(until, each.span.end))
+      }
+    }
+  }
+
+  own.span.end - from > rule.after or until - own.span.start > rule.after
+}
