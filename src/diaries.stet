@@ -13,8 +13,8 @@ fn further(a: Reason, b: Reason) -> Reason {
 }
 
 pub type Diaries {
-  by_instructor: SideTable<InstructorId, List<Booking>>,
-  by_learner: SideTable<LearnerId, List<Booking>>,
+  pub readonly by_instructor: SideTable<InstructorId, List<Booking>>,
+  pub readonly by_learner: SideTable<LearnerId, List<Booking>>,
 }
   claim every who, diary in @by_instructor.items { is_diary(diary, who) }
 
@@ -94,7 +94,7 @@ pub fn Diaries.find_room(self, week: Week, id: RequestId) -> Booking {
 }
 
 // Looks in `hours`, which suit both the learner and the instructor.
-fn Diaries.find_in_hours(
+pub fn Diaries.find_in_hours(
   self,
   week: Week,
   id: RequestId,

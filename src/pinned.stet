@@ -57,6 +57,46 @@ pub fn Pinned.is_pin(self, id: RequestId) -> Bool { Int(id) >= @first_pin }
 // Whether this is a pin that has to be kept, because no pin of its instructor's day breaks a rule.
 pub fn Pinned.is_firm(self, id: RequestId) -> Bool { @firm.has(id) }
 
+// A schedule's lessons, less any that stand in the way of a chain. This keeps the firm pins, then
+// the most pins, and then the most time. `diary` is one instructor's, in order of time.
+pub fn Pinned.best_chain(self, diary: [Booking]) -> List<Booking> {
+  if every at in 1..diary.size { can_link(@week, diary[at - 1], diary[at]) } { return diary }
+
+  // For each lesson, the worth of the best chain that ends with it, and the lesson before it there.
+  var ending = List<(Worth, Int?)>()
+  for at, lesson in diary {
+    var before = Worth {}, previous: Int? = none
+    for earlier in 0..at {
+      if ending[earlier].0 > before and can_link(@week, diary[earlier], lesson) {
+        (before, previous) = (ending[earlier].0, earlier)
+      }
+    }
+
+    ending.push((before.plus(@worth(lesson.request)), previous))
+  }
+
+  var chain = List<Booking>(), next = ending.find_max_by(each => each.0)
+  while next is some(at) {
+    chain.push(diary[at])
+    next = ending[at].1
+  }
+
+  chain.reversed()
+}
+
+// What some lessons are worth, with what matters most first.
+pub data Worth { firm: Int = 0, pins: Int = 0, minutes: Int = 0 }
+
+pub Worth is Ordered
+
+pub fn Worth.plus(self, other: Worth) -> Worth {
+  Worth { firm: @firm + other.firm, pins: @pins + other.pins, minutes: @minutes + other.minutes }
+}
+
+pub fn Pinned.worth(self, id: RequestId) -> Worth {
+  Worth { firm: Int(@is_firm(id)), pins: Int(@is_pin(id)), minutes: @week.requests[id].length }
+}
+
 fn firm_pins(week: Week, pins: [Booking], choices: [List<RequestId>]) -> Set<RequestId> {
   var at_fault = Set<RequestId>()
   for _, taken in pins.group_by(pin => pin.learner) {

@@ -1,5 +1,7 @@
 // Plans a week: which lessons are booked, and why each of the others isn't.
 import ./diaries { Diaries }
+import ./keeping
+import ./promises { Promise }
 import ./reasons { Reason }
 import ./rules
 import ./search
@@ -38,6 +40,27 @@ pub fn plan(week: Week, tries: Int) -> Plan {
     searched = fill(week, search.best_bookings(week, tries))
     if searched.minutes() >= planned.minutes() { planned = searched }
   }
+
+  checked(week, planned)
+}
+
+// Plans the week again, and changes as little as it can of what was promised.
+pub fn replan(week: Week, promised: [Promise], tries: Int) -> Plan {
+  claim rules.are_kept(week, result.bookings) and rules.are_in_order(result.bookings)
+  claim accounts_for_each_request(week, result)
+  claim has_true_reasons(week, result)
+  claim every each in result.left_out { reasons.has_no_room(week, result.bookings, each.request) }
+
+  if promised.is_empty() { return plan(week, tries) }
+  checked(week, fill(week, keeping.best_bookings(week, promised)))
+}
+
+fn checked(week: Week, take planned: Plan) -> Plan {
+  proved require has_true_reasons(week, planned)
+  claim rules.are_kept(week, result.bookings) and rules.are_in_order(result.bookings)
+  claim accounts_for_each_request(week, result)
+  claim has_true_reasons(week, result)
+  claim every each in result.left_out { reasons.has_no_room(week, result.bookings, each.request) }
 
   if not rules.check(week, planned.bookings) { panic("the planned schedule breaks a rule") }
   if not check_requests(week, planned) { panic("the plan loses or repeats a request") }

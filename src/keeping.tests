@@ -1,0 +1,63 @@
+import ./edited { Replan }
+import ./model
+import ./plan_file
+import ./planner { Plan }
+import ./replan_model { is_booked_as }
+import ./report
+import ./samples { week_of }
+
+fn expect_sound(replan: Replan, tries: Int) {
+  week = replan.week
+  planned = planner.replan(week, replan.promised, tries)
+  for at, booking in planned.bookings {
+    expect model.choices(week, booking.request).has(booking)
+    expect model.objection(week, planned.bookings[..at], booking) is none
+  }
+
+  for each in planned.left_out {
+    expect model.reason(week, planned.bookings, each.request) == each.reason
+  }
+
+  for lesson in replan_model.guaranteed(week, replan.promised) {
+    expect planned.bookings.any(booking => is_booked_as(week, lesson, booking))
+  }
+}
+
+test "a replan keeps the rules, and every day that breaks none" (seed: u32) {
+  set_time_limit(120s)
+  expect_sound(each(edited.tiny(seed, 12), edited.ordinary(seed)), each(0, 2000))
+}
+
+// Returns the lines from `Changes` on. In `rows`, ";" is a new line.
+fn replanned(week: Week, rows: Str, tries: Int) -> List<Text> {
+  promised = plan_file.parse(week, rows.replace(";", "\n") + "\nBooked 0 of 0 lessons, 0m of 0m.")
+  printed = report.text(week, planner.replan(week, promised, tries), promised)
+  changes = printed.cut_text("Changes\n").1 else return []
+  changes.cut_text("\n\n").0.lines().map(line => copy line.trim())
+}
+
+const ann = "school; break 30m after 4h; instructor Ann; manual Mon-Tue 09:00-17:00;"
+const learners = "learner Bo; cap 9h; learner Cy; cap 9h; learner Di; cap 9h; learner Ed; cap 9h"
+
+test "promises share out the requests, whatever their order in the file" {
+  wide = "Bo | 1h | manual | Mon-Tue 09:00-17:00 | Mill | Mill"
+  narrow = "Bo | 1h | manual | Mon 09:00-17:00 | Mill | Mill"
+  week = week_of(ann + learners, each([wide, narrow], [narrow, wide]))
+  monday = "Ann, Mon:; 12:00-13:00  Bo  manual  Mill -> Mill;"
+  tuesday = "Tue:; 12:00-13:00  Bo  manual  Mill -> Mill"
+  tries = each(0, 2000)
+  expect replanned(week, "{monday}Ann, {tuesday}", tries).is_empty()
+  expect replanned(week, "{monday}Raj, {tuesday}", tries)[0]
+    == "Bo: was Tue 12:00-13:00 with Raj, manual, Mill -> Mill (the instructor isn't available)"
+}
+
+test "a chain that runs over midnight is kept" {
+  people = "instructor Ann; break 30m after 3h; manual Mon 20:00-24:00, Tue 00:00-04:00;"
+  week = week_of(people + learners, [
+    "Bo | 1h | manual | Mon 20:00-24:00 | Mill | Park",
+    "Cy | 1h | manual | Tue 00:00-04:00 | Park | Mill",
+  ])
+  rows = "Ann, Mon:; 23:00-24:00  Bo  manual  Mill -> Park;"
+    + "Ann, Tue:; 00:10-01:10  Cy  manual  Park -> Mill"
+  expect replanned(week, rows, each(0, 2000)).is_empty()
+}
