@@ -1,9 +1,10 @@
-// lessons FILE [--effort N]
+// lessons FILE [--effort N] [--keep PLAN]
 //
 // Reads a week's instructors and requested lessons, plans it, and prints the plan.
 import cli
 import io
 import system
+import ./plan_file
 import ./planner
 import ./report
 import ./week_file
@@ -14,9 +15,11 @@ type Effort = Int where 0 <= it <= 1_000_000
 data Options {
   file: cli.FileOrDash,  // the week's instructors, learners and lessons, or - for standard input
   effort: Effort = 10,   // how long to search: twice the number takes up to twice the time
+  // an earlier plan to change as little as possible, or - for standard input
+  keep: cli.FileOrDash?,
 }
 
-Options is cli.Cli { file as "FILE" }
+Options is cli.Cli { file as "FILE", keep as "--keep PLAN" }
 
 // A larger week needs more tries. A small one gets extra, since they take no time that anyone
 // notices.
@@ -27,17 +30,27 @@ fn report_error(exit_code: u8, message: Str) -> u8 {
   io.report(exit_code, "lessons: {system.unquoted_line(message)}")
 }
 
+fn read_all(file: cli.FileOrDash) -> List<u8> { io.reader_or_stdin(file.path()).read_all() }
+
 fn main() -> u8 {
   options = cli.read<Options>("lessons") catch e { return cli.report(e) }
-  contents = io.reader_or_stdin(options.file.path()).read_all() catch e {
-    return report_error(2, "{e}")
+  if options.keep is some(plan) and plan.path() is none and options.file.path() is none {
+    return report_error(2, "FILE and PLAN can't both be standard input")
   }
 
+  contents = read_all(options.file) catch e { return report_error(2, "{e}") }
+  old_plan = options.keep.map(plan => read_all(plan)) catch e { return report_error(2, "{e}") }
   week = week_file.parse(contents) catch mistake {
     return report_error(1, "line {mistake.line}: {mistake.message}")
   }
 
-  printed = report.text(week, planner.plan(week, tries_for(options.effort, week.requests.size)))
+  promised = old_plan.map(text => plan_file.parse(week, text)) catch mistake {
+    name = options.keep?.text() else panic("there's a PLAN")
+    return report_error(1, "{name}: line {mistake.line}: {mistake.message}")
+  }
+
+  tries = tries_for(options.effort, week.requests.size)
+  printed = report.text(week, planner.replan(week, promised else [], tries), promised)
   io.with_stdout(add => add(printed)) catch e {
     return report_error(3, "the output is incomplete: {e.text()}")
   }

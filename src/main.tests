@@ -1,6 +1,7 @@
 // These tests run the real main on a simulated machine.
 import server/scenarios { CommandResult, run_command, start_command }
 import ./drawn
+import ./edited { Replan }
 import ./printed
 import ./samples { lesson_blocks }
 import ./week { Week }
@@ -201,4 +202,121 @@ test "a reader that goes away ends the tool with 141" with scenarios {
     process.close_output()
     expect process.wait_for_exit(1m) == 141
   })
+}
+
+fn with_plan(week: Str, plan: Str, scene: fn()) {
+  scenarios.run(main, autostart: false, files: [("week", week), ("plan.txt", plan)], scene)
+}
+
+fn expect_replan(week: Str, plan: Str, stdout: Str) {
+  with_plan(week, plan, () => {
+    expect run_command("week --keep plan.txt") == CommandResult { stdout }
+    expect run_command("week --keep -", input: plan) == CommandResult { stdout }
+    expect run_command("- --keep plan.txt", input: week) == CommandResult { stdout }
+  })
+}
+
+// Ann's Monday morning, with these learners and lessons.
+fn morning(learners: [Str], lessons: [Str], hours: Str = "Mon 09:00-12:00") -> Text {
+  "school\nbreak 30m after 4h\ninstructor Ann\nmanual {hours}\n"
+    + learners.map(name => "learner {name}\ncap 2h\n").join("")
+    + lesson_blocks(lessons)
+}
+
+test "a promise isn't moved to book more time" with scenarios {
+  week = morning(
+    ["Bea", "Carl"],
+    [
+      "Carl | 2h | manual | Mon 09:00-11:00 | Mill | Mill",
+      "Bea | 1h | manual | Mon 09:00-12:00 | Mill, Park | Mill, Park",
+    ],
+  )
+  day = "Ann, Monday: 1h\n  10:00-11:00  Bea  manual  Mill -> Mill\n\n"
+  expect_replan(
+    week,
+    day + "Booked 1 of 1 lesson, 1h of 1h.\n",
+    day + """
+      Not booked
+        Carl, 2h manual (line 9): every suitable instructor is booked at its times
+
+      Booked 1 of 2 lessons, 1h of 3h.
+      Kept 1 of 1 promised lesson.
+
+      """,
+  )
+}
+
+test "rows that were added by hand are promises too" with scenarios {
+  lessons = [
+    `Bea | 1h | manual | Mon 09:00-12:00, Tue 09:00-13:00 | "12 Elm Road, Leeds" | "12 Elm Road, Leeds"`,
+    `Carl | 1h | manual | Tue 09:00-13:00 | "12 Elm Road, Leeds", Mill | Mill, Park`,
+  ]
+  week = morning(["Bea", "Carl"], lessons, "Mon 09:00-12:00, Tue 09:00-13:00")
+  plan = """
+    Ann Price, Monday: 1h
+
+    Ann Price, Tuesday: 1h
+      09:15-10:15  Bea  manual  12 Elm Road, Leeds -> 12 Elm Road, Leeds
+      10:30-11:30    carl   manual   12 elm road, leeds -> PARK
+
+    Booked 2 of 2 lessons, 2h of 2h.
+
+    """
+  expect_replan(week.replace("Ann", "Ann Price"), plan, """
+    Ann Price, Monday: no lessons
+
+    Ann Price, Tuesday: 2h
+      09:15-10:15  Bea     manual  12 Elm Road, Leeds -> 12 Elm Road, Leeds
+      10:15-10:30  (wait)
+      10:30-11:30  Carl    manual  12 Elm Road, Leeds -> Park
+
+    Booked 2 of 2 lessons, 2h of 2h.
+    Kept 2 of 2 promised lessons.
+
+    """)
+}
+
+test "a mistake in PLAN is reported with its name and line" with scenarios {
+  (plan, message) = each(
+    ("", `line 1: this plan has no "Booked" line`),
+    (
+      "Ann, Monday: 1h\n  10:00  Bea  manual  Mill -> Mill\n\nBooked 1 of 1 lesson, 1h of 1h.\n",
+      `line 2: expected a lesson such as "09:00-10:00  Bea  manual  Mill -> Park", but found "10:00  Bea  manual  Mill -> Mill"`,
+    ),
+  )
+  with_plan(two_requests, plan, () => {
+    expect run_command("week --keep plan.txt")
+      == CommandResult { exit_code: 1, stderr: "lessons: plan.txt: {message}\n" }
+  })
+}
+
+test "a PLAN that can't be read, or two files from standard input, exit with 2" with scenarios {
+  (command, message) = each(
+    ("week --keep x", `"x": no such file or folder`),
+    ("- --keep -", "FILE and PLAN can't both be standard input"),
+  )
+  with_week(two_requests, () => {
+    expect run_command(command) == CommandResult { exit_code: 2, stderr: "lessons: {message}\n" }
+  })
+}
+
+// Also hands the new plan back, when every one of its lessons has to be kept.
+fn expect_sound_replan(replan: Replan, seed: Int) {
+  file = written.file(replan.week, seed)
+  with_plan(file.text, replan.plan_text, () => {
+    first = run_command("week --keep plan.txt --effort {seed % 2}")
+    expect first.exit_code == 0 and first.stderr == ""
+    printed.expect_sound_replan(file.meaning, replan.plan_text, first.stdout)
+    second = run_command("week --keep - --effort 0", input: first.stdout)
+    printed.expect_sound_replan(file.meaning, first.stdout, second.stdout)
+    expect not second.stdout.contains(": was ")
+  })
+}
+
+test "a printed replan keeps the rules, and tells of every change" (seed: u32) with scenarios {
+  set_time_limit(120s)
+  expect_sound_replan(
+    if seed % 3 == 0 { edited.tiny(seed, 12) } else { edited.ordinary(seed) },
+    seed,
+  )
 }

@@ -44,7 +44,8 @@ pub fn plan(week: Week, tries: Int) -> Plan {
   checked(week, planned)
 }
 
-// Plans the week again, and changes as little as it can of what was promised.
+// Plans the week again, and changes as little as it can of what was promised. With no promises,
+// that's a fresh plan.
 pub fn replan(week: Week, promised: [Promise], tries: Int) -> Plan {
   claim rules.are_kept(week, result.bookings) and rules.are_in_order(result.bookings)
   claim accounts_for_each_request(week, result)

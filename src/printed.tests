@@ -170,3 +170,45 @@ fn length(minutes: Int) -> Text {
   hours = if minutes >= 60 { "{minutes / 60}h" } else { "" }
   if minutes >= 60 and minutes % 60 == 0 { hours } else { "{hours}{minutes % 60}m" }
 }
+
+// The old plan's lessons, less the `was` lines, plus the `now` lines, have to be the new plan's.
+pub fn expect_sound_replan(week: Week, old_plan: Str, text: Str) {
+  (before_kept, some(kept_line)) = text.cut_text("\nKept ") else panic("a Kept line")
+  var sections = before_kept.split_text("\n\n"), changes = List<Str>()
+  if sections.size > 1 and sections[sections.size - 2].starts_with("Changes\n") {
+    changes = sections.remove(sections.size - 2).lines()[1..]
+  }
+
+  expect_sound(week, sections.join("\n\n"))
+  var lessons = lessons_in(old_plan), added = List<Text>()
+  promised = lessons.size
+  for line in changes.map(each => each.trim().lower_ascii()) {
+    if line.contains(": now ") {
+      added.push(line.replace(": now ", ": "))
+    } else {
+      lost = line.cut_text(" (").0.replace(": was ", ": ")
+      _ = lessons.remove(lessons.find(lost) else panic("a was line is for a promise"))
+      expect not added.has(lost)
+    }
+  }
+
+  expect (lessons + added).sorted() == lessons_in(text).sorted()
+  noun = if promised == 1 { "lesson" } else { "lessons" }
+  expect kept_line == "{lessons.size} of {promised} promised {noun}.\n"
+}
+
+// Each lesson is written as a change would be, in lower case and without "was" or "now".
+fn lessons_in(plan: Str) -> List<Text> {
+  var lessons = List<Text>(), heading = ""
+  for line in plan.lower_ascii().lines() {
+    cells = line.split_text("  ").map(cell => cell.trim()).filter(cell => not cell.is_empty())
+    if cells is [hours, learner, car, trip] {
+      (instructor, some(day)) = heading.cut_text(", ") else panic("a heading")
+      lessons.push("{learner}: {day[..3]} {hours} with {instructor}, {car}, {trip}")
+    } else if cells.size == 1 {
+      heading = line
+    }
+  }
+
+  lessons
+}
