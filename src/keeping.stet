@@ -8,7 +8,7 @@ import ./week { Booking, Week }
 
 pub fn best_bookings(week: Week, promised: [Promise]) -> List<Booking> {
   pinned = Pinned(week, promised)
-  with_requests(week, promised, pinned, holding.first_schedule(pinned))
+  with_requests(week, promised, pinned, holding.topped_up(pinned, holding.first_schedule(pinned)))
 }
 
 // Gives each booking one of the file's requests. Where it can, a kept lesson leaves alone the

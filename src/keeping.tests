@@ -61,3 +61,20 @@ test "a chain that runs over midnight is kept" {
     + "Ann, Tue:; 00:10-01:10  Cy  manual  Park -> Mill"
   expect replanned(week, rows, each(0, 2000)).is_empty()
 }
+
+test "a bridge and a displaced learner come first, even with no search" {
+  week = week_of(ann + learners, [
+    "Ed | 1h | manual | Mon 09:00-17:00 | Park | Mill, Pier",
+    "Ed | 1h | manual | Tue 09:00-10:00 | Mill | Mill",
+    "Di | 1h | manual | Tue 09:00-10:00 | Mill | Mill",
+    "Bo | 1h | manual | Mon 09:00-17:00 | Mill | Park",
+    "Cy | 1h | manual | Mon 09:00-17:00 | Pier | Mill",
+  ])
+  rows = "Ann, Mon:; 10:00-11:00  Bo  manual  Mill -> Park; 11:00-12:00  Di  manual  Park -> Pier;"
+    + "12:00-13:00  Cy  manual  Pier -> Mill"
+  expect replanned(week, rows, each(0, 2000)) == [
+    "Di: was Mon 11:00-12:00 with Ann, manual, Park -> Pier (no longer asked for)",
+    "Di: now Tue 09:00-10:00 with Ann, manual, Mill -> Mill",
+    "Ed: now Mon 11:00-12:00 with Ann, manual, Park -> Pier",
+  ]
+}

@@ -320,3 +320,88 @@ test "a printed replan keeps the rules, and tells of every change" (seed: u32) w
     seed,
   )
 }
+
+const chain_of_three = """
+  Ann, Monday: 3h
+    09:00-10:00  Bea   manual  Mill -> Park
+    10:00-11:00  Carl  manual  Park -> Pier
+    11:00-12:00  Ed    manual  Pier -> Mill
+
+
+  """
+
+test "a waiting lesson bridges a cancellation" with scenarios {
+  week = morning(
+    ["Bea", "Dee", "Ed"],
+    [
+      "Bea | 1h | manual | Mon 09:00-12:00 | Mill | Park, Pier",
+      "Ed | 1h | manual | Mon 09:00-12:00 | Pier | Mill",
+      "Dee | 1h | manual | Mon 09:00-12:00 | Mill, Park | Mill, Pier",
+    ],
+  )
+  plan = chain_of_three + """
+    Not booked
+      Dee, 1h manual (line 31): every suitable instructor is booked at its times
+
+    Booked 3 of 4 lessons, 3h of 4h.
+
+    """
+  expect_replan(week, plan, """
+    Ann, Monday: 3h
+      09:00-10:00  Bea  manual  Mill -> Park
+      10:00-11:00  Dee  manual  Park -> Pier
+      11:00-12:00  Ed   manual  Pier -> Mill
+
+    Changes
+      Dee: now Mon 10:00-11:00 with Ann, manual, Park -> Pier
+      Carl: was Mon 10:00-11:00 with Ann, manual, Park -> Pier (no longer asked for)
+
+    Booked 3 of 3 lessons, 3h of 3h.
+    Kept 2 of 3 promised lessons.
+
+    """)
+}
+
+test "a displaced learner comes before a newcomer" with scenarios {
+  lessons = [
+    "Dee | 2h | manual | Mon 09:00-11:00 | Mill | Park",
+    "Bea | 1h | manual | Mon 09:00-10:00 | Mill | Park",
+    "Carl | 1h | manual | Mon 09:00-12:00 | Park | Pier",
+  ]
+  week = morning(
+    ["Bea", "Carl", "Dee"],
+    lessons,
+    "Tue 09:00-10:00\ninstructor Raj\nmanual Mon 09:00-12:00",
+  )
+  plan = """
+    Ann, Monday: 1h
+      09:00-10:00  Bea  manual  Mill -> Park
+
+    Ann, Tuesday: no lessons
+
+    Raj, Monday: 1h
+      11:00-12:00  Carl  manual  Park -> Pier
+
+    Booked 2 of 2 lessons, 2h of 2h.
+
+    """
+  expect_replan(week, plan, """
+    Ann, Tuesday: no lessons
+
+    Raj, Monday: 2h
+      09:00-10:00  Bea      manual  Mill -> Park
+      10:00-11:00  (break)
+      11:00-12:00  Carl     manual  Park -> Pier
+
+    Not booked
+      Dee, 2h manual (line 13): every suitable instructor is booked at its times
+
+    Changes
+      Bea: was Mon 09:00-10:00 with Ann, manual, Mill -> Park (the instructor isn't available)
+      Bea: now Mon 09:00-10:00 with Raj, manual, Mill -> Park
+
+    Booked 2 of 3 lessons, 2h of 4h.
+    Kept 1 of 2 promised lessons.
+
+    """)
+}

@@ -57,8 +57,13 @@ pub fn Pinned.is_pin(self, id: RequestId) -> Bool { Int(id) >= @first_pin }
 // Whether this is a pin that has to be kept, because no pin of its instructor's day breaks a rule.
 pub fn Pinned.is_firm(self, id: RequestId) -> Bool { @firm.has(id) }
 
-// A schedule's lessons, less any that stand in the way of a chain. This keeps the firm pins, then
-// the most pins, and then the most time. `diary` is one instructor's, in order of time.
+// The best chain for each instructor. `bookings` is in order of instructor, and then of time.
+pub fn Pinned.best_chains(self, bookings: [Booking]) -> List<Booking> {
+  bookings.group_by(each => each.instructor).values().flat_map(diary => @best_chain(diary))
+}
+
+// Leaves out lessons until the rest chain, and keeps those that are worth the most. `diary` is one
+// instructor's, in order of time.
 pub fn Pinned.best_chain(self, diary: [Booking]) -> List<Booking> {
   if every at in 1..diary.size { can_link(@week, diary[at - 1], diary[at]) } { return diary }
 
