@@ -73,6 +73,25 @@ pub fn Draft.reorder(edit self, week: Week, orders: [Order], edit rng: random.Rn
   true
 }
 
+// Gives these days lessons that are already timed. The caller keeps to the rules.
+pub fn Draft.put(edit self, take days: List<(DayId, List<Booking>)>) {
+  for (day, _) in days { _ = @vacate(day) }
+  for (day, lessons) in take days { @occupy(day, lessons) }
+}
+
+pub fn Draft.of(week: Week, bookings: [Booking]) -> Draft {
+  var draft = Draft(week)
+  by_day = bookings.group_by(each => (each.instructor, each.span.day()))
+  var days = List<(DayId, List<Booking>)>()
+  for id: DayId, day in draft.days {
+    lessons = by_day.get((day.instructor, day.shifts[0].span.day())) else continue
+    days.push((id, lessons.sorted_by(each => each.span.start)))
+  }
+
+  draft.put(days)
+  draft
+}
+
 fn Draft.vacate(edit self, day: DayId) -> List<Booking> {
   for booking in @days[day].lessons {
     @day_by_request[booking.request] = none
@@ -189,7 +208,7 @@ fn Draft.limits_from_other_days(self, id: DayId, night_length: Int) -> (Int, Int
 }
 
 // Removes the minutes in `from..until` from these spans.
-fn cut_out(edit spans: List<Span>, from: Int, until: Int) {
+pub fn cut_out(edit spans: List<Span>, from: Int, until: Int) {
   if spans.all(span => until <= span.start or span.end <= from) { return }
   for span in replace(edit spans, []) {
     if span.start < from {

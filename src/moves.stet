@@ -2,7 +2,7 @@
 // request twice, but it may break a link, or turn out to have no timing.
 import random
 import ./draft { DayId, Draft, Order }
-import ./week { RequestId, Week }
+import ./week { LearnerId, RequestId, Week }
 
 pub type Moves {
   days_for: SideTable<RequestId, List<DayId>>,  // The days that could take each request if empty.
@@ -23,6 +23,12 @@ pub fn Moves.new(week: Week, draft: Draft) -> Moves {
   }
 
   Moves { days_for, bookable }
+}
+
+// From now on, a move only starts from a request and a day that pass this test.
+pub fn Moves.retain(edit self, is_open: fn(RequestId, DayId) -> Bool) {
+  for id in @bookable { @days_for[id].retain(day => is_open(id, day)) }
+  @bookable.retain(id => not @days_for[id].is_empty())
 }
 
 pub fn Moves.propose(self, week: Week, draft: Draft, edit rng: random.Rng) -> List<Order> {
@@ -64,6 +70,20 @@ fn position_for(week: Week, draft: Draft, id: RequestId, day: DayId, edit rng: r
   draft.days[day].lessons.count(lesson => lesson.span.end <= turning_point)
 }
 
+// Returns the orders, changed to drop a booked request that they leave in its day.
+pub fn without(draft: Draft, take orders: List<Order>, dropped: RequestId) -> List<Order> {
+  var change = Change { draft, orders }
+  change.drop(dropped)
+  change.orders
+}
+
+// The learner's booked requests that these orders leave in their days.
+pub fn staying(draft: Draft, orders: [Order], learner: LearnerId) -> List<RequestId> {
+  var booked = draft.booked_for(learner)
+  booked.retain(id => orders.all(order => order.day != draft.day_of(id) or order.requests.has(id)))
+  booked
+}
+
 type Change { draft: read Draft, orders: List<Order> = [] }
 
 // Returns the position in `orders` of this day's order, which starts as it is in the draft.
@@ -93,6 +113,12 @@ fn Change.replace_run(
   requests.remove_range(at, end)
   for offset, request in added { requests.insert(at + offset, request) }
   removed
+}
+
+fn Change.drop(edit self, request: RequestId) {
+  day = @draft.day_of(request) else panic("the request is booked")
+  at = @position_of(day, request) else panic("the request is in its day")
+  _ = @replace_run(day, at, 1, [])
 }
 
 // Drops the request, either alone or with all that's before or after it.
@@ -135,17 +161,11 @@ fn Change.relocate(
 // Drops some of the learner's other lessons, if the newly added one takes them over their cap.
 fn Change.keep_to_cap(edit self, week: Week, added: RequestId, edit rng: random.Rng) {
   learner = week.requests[added].learner
-  var others = @draft.booked_for(learner)
-  others.retain(id => {
-    @orders.all(order => order.day != @draft.day_of(id) or order.requests.has(id))
-  })
-
+  var others = staying(@draft, @orders, learner)
   var minutes = week.requests[added].length + others.sum(id => Int(week.requests[id].length))
   while minutes > week.learners[learner].cap {
     dropped = others.swap_remove(rng.below(others.size))
-    day = @draft.day_of(dropped) else panic("the request is booked")
-    at = @position_of(day, dropped) else panic("the request is in its day")
-    _ = @replace_run(day, at, 1, [])
+    @drop(dropped)
     minutes -= week.requests[dropped].length
   }
 }

@@ -54,6 +54,8 @@ fn as_booking(lesson: Lesson, request: RequestId) -> Booking? {
 
 pub fn Pinned.is_pin(self, id: RequestId) -> Bool { Int(id) >= @first_pin }
 
+pub fn Pinned.pin(self, id: RequestId) -> Booking? { @pins.get(Int(id) - @first_pin) }
+
 // Whether this is a pin that has to be kept, because no pin of its instructor's day breaks a rule.
 pub fn Pinned.is_firm(self, id: RequestId) -> Bool { @firm.has(id) }
 
