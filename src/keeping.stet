@@ -2,13 +2,24 @@
 import ./changes
 import ./holding
 import ./matching { Matching }
+import ./pin_search
 import ./pinned { Pinned }
 import ./promises { Promise }
 import ./week { Booking, Week }
 
-pub fn best_bookings(week: Week, promised: [Promise]) -> List<Booking> {
+// `tries` is how many changes a fresh plan's search could try.
+pub fn best_bookings(week: Week, promised: [Promise], tries: Int) -> List<Booking> {
   pinned = Pinned(week, promised)
-  with_requests(week, promised, pinned, holding.topped_up(pinned, holding.first_schedule(pinned)))
+  first = holding.first_schedule(pinned)
+  var best = holding.topped_up(pinned, first)
+  if tries > 0 {
+    // The search takes each day by itself, so it can break a chain that runs from day to day.
+    found = pinned.best_chains(pin_search.improved(pinned, first, tries))
+    searched = holding.topped_up(pinned, found)
+    if pinned.score(searched) > pinned.score(best) { best = searched }
+  }
+
+  with_requests(week, promised, pinned, best)
 }
 
 // Gives each booking one of the file's requests. Where it can, a kept lesson leaves alone the

@@ -78,3 +78,27 @@ test "a bridge and a displaced learner come first, even with no search" {
     "Ed: now Mon 11:00-12:00 with Ann, manual, Park -> Pier",
   ]
 }
+
+fn aims_met(replan: Replan, tries: Int) -> (Int, Int, Int) {
+  planned = planner.replan(replan.week, replan.promised, tries)
+  replan_model.aims(replan.week, replan.promised, planned.bookings)
+}
+
+test "no search does worse than none" (seed: u32) {
+  set_time_limit(120s)
+  replan = each(edited.tiny(seed, 12), edited.ordinary(seed))
+  expect aims_met(replan, each(30, 2000)) >= aims_met(replan, 0)
+}
+
+// The search doesn't promise the best schedule, so these weeks are fixed.
+test "tiny replans meet the aims as well as trying every schedule does" {
+  set_time_limit(120s)
+  var missed = List<Int>()
+  for seed in 0..300 {
+    replan = edited.tiny(seed, 6)
+    best = replan_model.best_aims(replan.week, replan.promised)
+    if aims_met(replan, 20_000) != best { missed.push(seed) }
+  }
+
+  expect missed == []
+}

@@ -405,3 +405,66 @@ test "a displaced learner comes before a newcomer" with scenarios {
 
     """)
 }
+
+test "with no bridge, as few promises as possible change" with scenarios {
+  week = morning(
+    ["Bea", "Carl", "Ed"],
+    [
+      "Bea | 1h | manual | Mon 09:00-10:00 | Mill | Park, Pier",
+      "Ed | 1h | manual | Mon 11:00-12:00 | Pier | Mill",
+    ],
+  )
+  expect_replan(week, chain_of_three + "Booked 3 of 3 lessons, 3h of 3h.\n", """
+    Ann, Monday: 2h
+      09:00-10:00  Bea      manual  Mill -> Pier
+      10:00-11:00  (break)
+      11:00-12:00  Ed       manual  Pier -> Mill
+
+    Changes
+      Bea: was Mon 09:00-10:00 with Ann, manual, Mill -> Park (no longer fits with the other lessons)
+      Bea: now Mon 09:00-10:00 with Ann, manual, Mill -> Pier
+      Carl: was Mon 10:00-11:00 with Ann, manual, Park -> Pier (no longer asked for)
+
+    Booked 2 of 2 lessons, 2h of 2h.
+    Kept 1 of 3 promised lessons.
+
+    """)
+}
+
+test "under a lower cap, the longer promise is kept" with scenarios {
+  lessons = [
+    "Bea | 1h | manual | Mon 09:00-12:00 | Mill | Mill",
+    "Bea | 1h30m | manual | Tue 09:00-12:00 | Mill | Mill",
+  ]
+  plan = """
+    Ann, Monday: 1h
+      09:00-10:00  Bea  manual  Mill -> Mill
+
+    Ann, Tuesday: 1h30m
+      10:00-11:30  Bea  manual  Mill -> Mill
+
+    Changes
+      Bea: now Mon 09:00-10:00 with Ann, manual, Mill -> Mill
+      Carl: was Mon 09:00-10:00 with Ann, manual, Park -> Park (no longer asked for)
+
+    Booked 2 of 2 lessons, 2h30m of 2h30m.
+    Kept 1 of 2 promised lessons.
+
+    """
+  expect_replan(morning(["Bea"], lessons, "Mon 09:00-12:00, Tue 09:00-12:00"), plan, """
+    Ann, Monday: no lessons
+
+    Ann, Tuesday: 1h30m
+      10:00-11:30  Bea  manual  Mill -> Mill
+
+    Not booked
+      Bea, 1h manual (line 7): it would exceed the weekly cap of 2h, with 1h30m booked
+
+    Changes
+      Bea: was Mon 09:00-10:00 with Ann, manual, Mill -> Mill (no longer fits with the other lessons)
+
+    Booked 1 of 2 lessons, 1h30m of 2h30m.
+    Kept 1 of 2 promised lessons.
+
+    """)
+}

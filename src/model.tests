@@ -110,7 +110,9 @@ fn is_overworked(sorted: [Booking], rule: BreakRule) -> Bool {
 
 // Why the request can't join these bookings, or none if it can.
 pub fn reason(week: Week, bookings: [Booking], id: RequestId) -> Reason? {
-  var furthest = Reason.times_too_short
+  request = week.requests[id]
+  if request.times.all(time => time.end - time.start < request.length) { return :times_too_short }
+  var furthest = Reason.no_car
   for choice in choices(week, id) {
     obstacle = try objection(week, bookings, choice)
     if Int(obstacle) > Int(furthest) { furthest = obstacle }

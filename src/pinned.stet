@@ -184,3 +184,25 @@ pub fn overworking(instructor: Instructor, diary: [Booking]) -> List<RequestId> 
 
   found
 }
+
+// How well a schedule meets a replan's aims, with what matters most first. `honored` is the part of
+// each learner's promised time that they get.
+pub data Score { firm: Int = 0, kept: Int = 0, honored: Int = 0, minutes: Int = 0 }
+
+pub Score is Ordered
+
+pub fn Pinned.honored(self, learner: LearnerId, booked_minutes: Int) -> Int {
+  min(booked_minutes, @promised_minutes[learner])
+}
+
+pub fn Pinned.score(self, bookings: [Booking]) -> Score {
+  by_learner = bookings.group_by(each => each.learner)
+  Score {
+    firm: bookings.count(each => @is_firm(each.request)),
+    kept: bookings.count(each => @is_pin(each.request)),
+    honored: by_learner
+      .map((learner, taken) => @honored(learner, taken.sum(each => each.span.minutes())))
+      .sum(),
+    minutes: bookings.sum(each => each.span.minutes()),
+  }
+}

@@ -53,7 +53,7 @@ pub fn replan(week: Week, promised: [Promise], tries: Int) -> Plan {
   claim every each in result.left_out { reasons.has_no_room(week, result.bookings, each.request) }
 
   if promised.is_empty() { return plan(week, tries) }
-  checked(week, fill(week, keeping.best_bookings(week, promised)))
+  checked(week, fill(week, keeping.best_bookings(week, promised, tries)))
 }
 
 fn checked(week: Week, take planned: Plan) -> Plan {

@@ -1,7 +1,7 @@
 // A slow, plain model of the rules for promises, written apart from the program's.
 import ./model
 import ./promises { Lesson, Promise }
-import ./week { Booking, RequestId, Week }
+import ./week { Booking, LearnerId, RequestId, Week }
 
 pub fn is_booked_as(week: Week, lesson: Lesson, booking: Booking) -> Bool {
   lesson.learner == booking.learner
@@ -84,4 +84,50 @@ fn breaks_a_rule(week: Week, all: [List<Booking>], at: Int) -> Bool {
   }
 
   own.span.end - from > rule.after or until - own.span.start > rule.after
+}
+
+// The promises kept, the promised time that learners get, and all the lesson time.
+pub fn aims(week: Week, promised: [Promise], bookings: [Booking]) -> (Int, Int, Int) {
+  kept = bookings.count(booking => promised.any(each => is_booked_as(week, each.lesson, booking)))
+  var honored = 0
+  for learner: LearnerId, _ in week.learners {
+    had = promised.filter(each => each.lesson.learner == learner)
+    has = bookings.filter(each => each.learner == learner)
+    honored += min(
+      had.sum(each => each.lesson.span.minutes()),
+      has.sum(each => each.span.minutes()),
+    )
+  }
+
+  (kept, honored, bookings.sum(each => each.span.minutes()))
+}
+
+// The best aims of any schedule that keeps the guaranteed promises. It's only for tiny weeks.
+pub fn best_aims(week: Week, promised: [Promise]) -> (Int, Int, Int) {
+  everything = List
+    .filled_by(week.requests.size, at => model.choices(week, RequestId(at)))
+    .flat_map(each => each)
+    .filter(each => model.objection(week, [], each) is none)
+    .sorted_by(each => each.span.start)
+  best_after(week, promised, guaranteed(week, promised), [], everything)
+}
+
+fn best_after(
+  week: Week,
+  promised: [Promise],
+  needed: [Lesson],
+  chosen: [Booking],
+  later: [Booking],
+) -> (Int, Int, Int) {
+  var best = if needed.is_empty() { aims(week, promised, chosen) } else { (0, 0, 0) }
+  for at, next in later {
+    if needed.any(lesson => lesson.span.start < next.span.start) { break }
+    if model.objection(week, chosen, next) is not none { continue }
+    rest = later[at..].filter(each => each.request != next.request)
+    still_needed = needed.filter(lesson => not is_booked_as(week, lesson, next))
+    found = best_after(week, promised, still_needed, chosen + [next], rest)
+    if found > best { best = found }
+  }
+
+  best
 }

@@ -42,12 +42,10 @@ fn anneal(
   edit rng: random.Rng,
 ) -> Best {
   var draft = copy empty, best = Best(empty)
-  unit = F64(total_length(week, moves.bookable)) / F64(moves.bookable.size)
+  unit = mean_length(week, moves.bookable)
   var done = 0
   while done < tries {
-    progress = F64(done) / F64(tries)
-    temperature = unit * between(first_temperature, last_temperature, progress)
-    penalty = unit * between(first_penalty, last_penalty, progress)
+    (temperature, penalty) = cooling(unit, F64(done) / F64(tries))
     orders = moves.propose(week, draft, edit rng)
     done += tries_used(orders)
     if gain(week, draft, orders, penalty) < temperature * rng.float().ln() { continue }
@@ -59,17 +57,23 @@ fn anneal(
   best
 }
 
+// Returns the temperature and the penalty, as `progress` goes from 0 to 1.
+pub fn cooling(unit: F64, progress: F64) -> (F64, F64) {
+  temperature = unit * between(first_temperature, last_temperature, progress)
+  (temperature, unit * between(first_penalty, last_penalty, progress))
+}
+
 // A day with dozens of short lessons is much slower to time, so a move on one counts as several
 // tries. That keeps such a week from taking far longer than others of its size.
-fn tries_used(orders: [Order]) -> Int {
+pub fn tries_used(orders: [Order]) -> Int {
   1 + orders.sum(order => order.requests.size * order.requests.size / 150)
 }
 
 // Goes from `first` to `last` by equal ratios, as `progress` goes from 0 to 1.
 fn between(first: F64, last: F64, progress: F64) -> F64 { first * (last / first).pow(progress) }
 
-fn total_length(week: Week, requests: [RequestId]) -> Int {
-  requests.sum(id => Int(week.requests[id].length))
+pub fn mean_length(week: Week, requests: [RequestId]) -> F64 {
+  F64(requests.sum(id => Int(week.requests[id].length))) / F64(requests.size)
 }
 
 // No schedule has more minutes than this, so the search can stop if it gets there.
@@ -82,7 +86,8 @@ fn most_possible(week: Week, bookable: [RequestId]) -> Int {
   wanted.map((learner, minutes) => min(minutes, week.learners[learner].cap)).sum()
 }
 
-fn gain(week: Week, draft: Draft, orders: [Order], penalty: F64) -> F64 {
+// The minutes that these orders add, less the penalty for each link that they break.
+pub fn gain(week: Week, draft: Draft, orders: [Order], penalty: F64) -> F64 {
   var minutes = 0, broken_links = 0
   for order in orders {
     for at, id in order.requests {

@@ -1,0 +1,223 @@
+// Improves a replan by simulated annealing, for one aim after another. As in a fresh search, the
+// draft may have broken links, and stands for the schedule that has each day's best chain.
+import random
+import ./draft { DayId, Draft, Order }
+import ./moves { Moves }
+import ./pin_moves
+import ./pinned { Pinned, Score }
+import ./search
+import ./week { Booking, LearnerId, RequestId }
+
+// `share` is the part of the remaining tries that an aim may use.
+table Aim | share: F64 {
+  kept    | 0.2
+  honored | 0.5
+  minutes | 1.0
+}
+
+// While the aim is to keep promises, each is worth this many mean lessons. That's more than any
+// penalty, so the two sides of a broken link both wait in the draft for a bridge.
+const pin_value = 2.0
+
+// Returns a schedule whose score is no lower than that of `first`, in order of instructor and time.
+pub fn improved(pinned: Pinned, first: [Booking], fresh_tries: Int) -> List<Booking> {
+  moves = pin_moves.around_firm_pins(pinned, Draft.of(pinned.week, first))
+  open = moves.bookable.size
+  if open == 0 { return first }
+
+  // A fresh search's tries are for all the requests, and here many of those can't move.
+  tries = fresh_tries * min(open + 50, pinned.first_pin + 50) / (pinned.first_pin + 50)
+  runs = max(1, tries / open / open / 300)
+  ceiling = best_possible(pinned, moves.bookable)
+  var rng = random.new(1), best = copy first
+  for _ in 0..runs {
+    var found = copy first, left = tries / runs
+    for aim in Aim.all {
+      allowed = (F64(left) * aim.share).to_int() else panic("tries are finite")
+      var run = Run(pinned, aim, found)
+      left -= run.anneal(moves, allowed, ceiling, edit rng)
+      found = run.best_chains.items.flat_map(chain => chain)
+    }
+
+    if pinned.score(found) > pinned.score(best) { best = found }
+    if pinned.score(best) == ceiling { break }
+  }
+
+  best
+}
+
+// No schedule does better than this on any aim.
+fn best_possible(pinned: Pinned, open: [RequestId]) -> Score {
+  week = pinned.week
+  firm = pinned.pins.map(pin => pin.request).filter(id => pinned.is_firm(id))
+  var ceiling = Score { firm: firm.size, kept: firm.size + open.count(id => pinned.is_pin(id)) }
+  for learner, ids in (firm + open).group_by(id => week.requests[id].learner) {
+    usable = Set.of(ids.flat_map(id => pinned.choices[Int(id)])).keys()
+    minutes = min(usable.sum(id => Int(week.requests[id].length)), week.learners[learner].cap)
+    ceiling.honored += pinned.honored(learner, minutes)
+    ceiling.minutes += minutes
+  }
+
+  ceiling
+}
+
+// The part of a score that no move may lower. So no promise is ever given up for a later aim.
+fn Aim.floor(self, score: Score) -> Score {
+  Score { ..score, honored: if self == :minutes { score.honored } else { 0 }, minutes: 0 }
+}
+
+fn Aim.is_met(self, score: Score, ceiling: Score) -> Bool {
+  match self {
+    :kept => score.kept == ceiling.kept
+    :honored => score.honored == ceiling.honored
+    :minutes => score.minutes == ceiling.minutes
+  }
+}
+
+type Run {
+  pinned: read Pinned,
+  aim: Aim,
+  draft: Draft,
+
+  // The schedule that the draft stands for.
+  chains: SideTable<DayId, List<Booking>>,
+  minutes_by_learner: SideTable<LearnerId, Int>,
+  score: Score,
+
+  best_chains: SideTable<DayId, List<Booking>>,
+  best_score: Score,
+  differing: Set<DayId> = Set(),  // The days that have changed since `best_chains` was saved.
+}
+
+fn Run.new(pinned: Pinned, aim: Aim, bookings: [Booking]) -> Run {
+  draft = Draft.of(pinned.week, bookings)
+  chains = SideTable<DayId, List<Booking>>.filled_by(draft.days, day => day.lessons)
+  var minutes_by_learner = SideTable<LearnerId, Int>.filled(pinned.week.learners, 0)
+  for booking in bookings {
+    minutes_by_learner[booking.learner] += booking.span.minutes()
+  }
+
+  score = pinned.score(bookings)
+  Run {
+    pinned,
+    aim,
+    draft,
+    chains,
+    minutes_by_learner,
+    score,
+    best_chains: chains,
+    best_score: score,
+  }
+}
+
+// Returns how many tries it used, which is fewer if the aim is met.
+fn Run.anneal(edit self, moves: Moves, tries: Int, ceiling: Score, edit rng: random.Rng) -> Int {
+  unit = search.mean_length(@pinned.week, moves.bookable)
+  var done = 0
+  while done < tries and not @aim.is_met(@best_score, ceiling) {
+    (temperature, penalty) = search.cooling(unit, F64(done) / F64(tries))
+    proposed = moves.propose(@pinned.week, @draft, edit rng)
+    done += search.tries_used(proposed)
+    if not @may_hold_floor(proposed) { continue }
+    orders = pin_moves.adapted(@pinned, @draft, proposed, edit rng) else continue
+    is_welcome = @gain(orders, unit, penalty) >= temperature * rng.float().ln()
+    if is_welcome or @may_raise_floor(orders) {
+      done += search.tries_used(orders)  // Such a move takes much longer to judge.
+      @attempt(orders, is_welcome, edit rng)
+    }
+  }
+
+  done
+}
+
+fn Run.pins_gained(self, orders: [Order]) -> Int {
+  orders.sum(order => {
+    order.requests.count(id => @pinned.is_pin(id))
+      - @chains[order.day].count(each => @pinned.is_pin(each.request))
+  })
+}
+
+// These two are quick tests that save timing a move.
+fn Run.may_hold_floor(self, orders: [Order]) -> Bool { @pins_gained(orders) >= 0 }
+
+fn Run.may_raise_floor(self, orders: [Order]) -> Bool {
+  @pins_gained(orders) > 0
+    or (@aim == :minutes and orders.any(order => {
+      order.requests.any(id => {
+        learner = @pinned.week.requests[id].learner
+        @minutes_by_learner[learner] < @pinned.promised_minutes[learner]
+      })
+    }))
+}
+
+// How much nearer these orders take the whole draft to the aim, less the penalty for broken links.
+fn Run.gain(self, orders: [Order], unit: F64, penalty: F64) -> F64 {
+  week = @pinned.week
+  usual = search.gain(week, @draft, orders, penalty)
+  if @aim == :minutes { return usual }
+
+  var added = Map<LearnerId, Int>(), pins = 0
+  for order in orders {
+    for id in order.requests {
+      if @draft.day_of(id) is not none { continue }
+      added.get_or_insert(week.requests[id].learner, 0) += week.requests[id].length
+      pins += Int(@pinned.is_pin(id))
+    }
+
+    for lesson in @draft.days[order.day].lessons {
+      if orders.any(each => each.requests.has(lesson.request)) { continue }
+      added.get_or_insert(lesson.learner, 0) -= lesson.span.minutes()
+      pins -= Int(@pinned.is_pin(lesson.request))
+    }
+  }
+
+  links = usual - F64(added.values().sum())
+  if @aim == :kept { return links + pin_value * unit * F64(pins) }
+  links + F64(
+    added
+      .map((learner, minutes) => {
+        had = @draft.booked_for(learner).sum(id => Int(week.requests[id].length))
+        @pinned.honored(learner, had + minutes) - @pinned.honored(learner, had)
+      })
+      .sum()
+  )
+}
+
+// Makes the move if it raises the floor, or if it's welcome and leaves the floor as it is.
+fn Run.attempt(edit self, orders: [Order], is_welcome: Bool, edit rng: random.Rng) {
+  before = orders.map(order => (order.day, @draft.days[order.day].lessons))
+  if not @draft.reorder(@pinned.week, orders, edit rng) { return }
+  floor = @aim.floor(@score)
+  for order in orders { @recount(order.day) }
+  if @aim.floor(@score) < floor or (@aim.floor(@score) == floor and not is_welcome) {
+    @draft.put(before)
+    for order in orders { @recount(order.day) }
+    return
+  }
+
+  for order in orders { @differing.add(order.day) }
+  if @score <= @best_score { return }
+  @best_score = @score
+  for day in @differing { @best_chains[day] = @chains[day] }
+  @differing.clear()
+}
+
+// Call this after a day's lessons change.
+fn Run.recount(edit self, day: DayId) {
+  for booking in replace(edit @chains[day], []) { @count(booking, -1) }
+  chain = @pinned.best_chain(@draft.days[day].lessons)
+  for booking in chain { @count(booking, 1) }
+  @chains[day] = chain
+}
+
+// `sign` is 1 for a lesson that joins the schedule, and -1 for one that leaves it.
+fn Run.count(edit self, booking: Booking, sign: Int) {
+  worth = @pinned.worth(booking.request)
+  had = @minutes_by_learner[booking.learner]
+  has = had + sign * worth.minutes
+  @minutes_by_learner[booking.learner] = has
+  @score.firm += sign * worth.firm
+  @score.kept += sign * worth.pins
+  @score.honored += @pinned.honored(booking.learner, has) - @pinned.honored(booking.learner, had)
+  @score.minutes += sign * worth.minutes
+}
