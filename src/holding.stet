@@ -48,7 +48,8 @@ fn Held.new(pinned: Pinned) -> Held {
 }
 
 // Returns false if none of the file's requests is left for the booking.
-fn Held.add(edit self, booking: Booking) -> Bool {
+fn Held.add(edit self, found: Booking) -> Bool {
+  booking = @pinned.as_pin(found) else found
   @settled.add(booking.request)
   @matching.add(@pinned.choices, Int(booking.request)) catch _ { return false }
   @diaries.add(booking)

@@ -90,6 +90,11 @@ test "no search does worse than none" (seed: u32) {
   expect aims_met(replan, each(30, 2000)) >= aims_met(replan, 0)
 }
 
+test "that holds when a lesson that's added keeps a promise by chance" {
+  replan = edited.ordinary(8931)
+  expect aims_met(replan, 100) >= aims_met(replan, 0)
+}
+
 // The search doesn't promise the best schedule, so these weeks are fixed.
 test "tiny replans meet the aims as well as trying every schedule does" {
   set_time_limit(120s)

@@ -56,6 +56,15 @@ pub fn Pinned.is_pin(self, id: RequestId) -> Bool { Int(id) >= @first_pin }
 
 pub fn Pinned.pin(self, id: RequestId) -> Booking? { @pins.get(Int(id) - @first_pin) }
 
+// The pin that a booking keeps, which it may do by chance.
+pub fn Pinned.as_pin(self, booking: Booking) -> Booking? {
+  if @is_pin(booking.request) { return booking }
+  @pins.first_where(pin => {
+    pin == Booking { ..booking, request: pin.request }
+      and @choices[Int(pin.request)].has(booking.request)
+  })
+}
+
 // Whether this is a pin that has to be kept, because no pin of its instructor's day breaks a rule.
 pub fn Pinned.is_firm(self, id: RequestId) -> Bool { @firm.has(id) }
 
