@@ -19,6 +19,10 @@ table Aim | share: F64 {
 // penalty, so the two sides of a broken link both wait in the draft for a bridge.
 const pin_value = 2.0
 
+// A move that has to be timed and scored counts as this many more tries. That keeps a replan in
+// which everything moves from taking much longer than a fresh plan.
+const timing_cost = 4
+
 // Returns a schedule whose score is no lower than that of `first`, in order of instructor and time.
 pub fn improved(pinned: Pinned, first: [Booking], fresh_tries: Int) -> List<Booking> {
   moves = pin_moves.around_firm_pins(pinned, Draft.of(pinned.week, first))
@@ -122,7 +126,7 @@ fn Run.anneal(edit self, moves: Moves, tries: Int, ceiling: Score, edit rng: ran
     orders = pin_moves.adapted(@pinned, @draft, proposed, edit rng) else continue
     is_welcome = @gain(orders, unit, penalty) >= temperature * rng.float().ln()
     if is_welcome or @may_raise_floor(orders) {
-      done += search.tries_used(orders)  // Such a move takes much longer to judge.
+      done += timing_cost * search.tries_used(orders)
       @attempt(orders, is_welcome, edit rng)
     }
   }
