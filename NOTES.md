@@ -1,7 +1,10 @@
 # Notes
 
 ## Open questions about the spec
-None.
+- Rules 10 and 11 can clash if a break or the `travel` time is longer than 24 hours. One chain then
+  runs through several days, and two days that break no rule may only meet through a day between
+  them whose promises are lost. Is it right that the chain wins? For now it does, and one of the two
+  days may lose promises, with their `was` lines.
 
 ## Rules that must always hold
 1. Where one learner gets out is where that instructor's next learner gets in, unless a night comes

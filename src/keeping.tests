@@ -107,3 +107,48 @@ test "tiny replans meet the aims as well as trying every schedule does" {
 
   expect missed == []
 }
+
+test "two waiting lessons bridge a cancellation together" {
+  week = week_of(ann + learners, [
+    "Bo | 1h | manual | Mon 09:00-17:00 | Mill | Park",
+    "Cy | 1h | manual | Mon 09:00-17:00 | Pier | Mill",
+    "Di | 1h | manual | Mon 09:00-17:00 | Ford | Pier",
+    "Ed | 1h | manual | Mon 09:00-17:00 | Park | Ford",
+  ])
+  rows = "Ann, Mon:; 09:00-10:00  Bo  manual  Mill -> Park; 12:00-13:00  Cy  manual  Pier -> Mill"
+  expect replanned(week, rows, 20_000) == [
+    "Di: now Mon 11:00-12:00 with Ann, manual, Ford -> Pier",
+    "Ed: now Mon 10:00-11:00 with Ann, manual, Park -> Ford",
+  ]
+}
+
+test "a day that breaks no rule is kept, even if its lesson could save more elsewhere" {
+  week = week_of(ann + learners, [
+    "Bo | 1h | manual | Mon 09:00-10:00 | Mill | Mill",
+    "Bo | 1h | manual | Mon 10:00-11:00 | Mill | Park",
+    "Cy | 1h | manual | Mon 12:00-13:00 | Pier | Pier",
+    "Cy | 1h | manual | Mon 14:00-15:00 | Pier | Pier",
+    "Di | 1h | manual | Mon-Tue 11:00-12:00 | Park | Pier",
+  ])
+  rows = "Ann, Mon:; 09:00-10:00  Bo  manual  Mill -> Mill; 10:00-11:00  Bo  manual  Mill -> Park;"
+    + "12:00-13:00  Cy  manual  Pier -> Pier; 14:00-15:00  Cy  manual  Pier -> Pier;"
+    + "Ann, Tue:; 11:00-12:00  Di  manual  Park -> Pier"
+  lines = replanned(week, rows, each(0, 20_000))
+  expect lines.size == 2 and not lines.any(line => line.starts_with("Di"))
+}
+
+test "the chain outranks two sound days, if it runs through a day between them that's lost" {
+  people = "instructor Ann; break 72h after 168h; manual Mon-Wed 09:00-12:00;"
+  week = week_of(people + learners.replace("Cy; cap 9h", "Cy; cap 0h"), [
+    "Bo | 1h | manual | Mon 09:00-10:00 | Mill | Park",
+    "Cy | 1h | manual | Tue 09:00-10:00 | Park | Pier",
+    "Di | 1h | manual | Wed 09:00-10:00 | Pier | Ford",
+  ])
+  rows = "Ann, Mon:; 09:00-10:00  Bo  manual  Mill -> Park;"
+    + "Ann, Tue:; 09:00-10:00  Cy  manual  Park -> Pier;"
+    + "Ann, Wed:; 09:00-10:00  Di  manual  Pier -> Ford"
+  expect replanned(week, rows, each(0, 2000)) == [
+    "Cy: was Tue 09:00-10:00 with Ann, manual, Park -> Pier (no longer fits with the other lessons)",
+    "Di: was Wed 09:00-10:00 with Ann, manual, Pier -> Ford (no longer fits with the other lessons)",
+  ]
+}

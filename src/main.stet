@@ -15,7 +15,7 @@ type Effort = Int where 0 <= it <= 1_000_000
 data Options {
   file: cli.FileOrDash,  // the week's instructors, learners and lessons, or - for standard input
   effort: Effort = 10,   // how long to search: twice the number takes up to twice the time
-  // an earlier plan to change as little as possible, or - for standard input
+  // an earlier plan to change as little as possible
   keep: cli.FileOrDash?,
 }
 
