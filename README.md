@@ -30,6 +30,46 @@ No other effort books less time than that.
 It exits with 0 once the plan is printed, even if some lessons don't fit, with 1 for a mistake in the
 file, with 2 for a wrong command line or a file that can't be read, and with 3 if output was lost.
 
+## Replanning
+
+Once learners have their times, edit the week's file and hand back the plan that was printed. Here
+Ed cancels his first lesson, and nothing that's waiting can take the car from College to Station.
+
+    ./lessons examples/week.txt > plan.txt
+    sed 40,46d examples/week.txt > edited.txt
+    ./lessons edited.txt --keep plan.txt > new-plan.txt
+
+```text
+Ann Price, Monday: 2h30m
+  12:30-14:00  Carl  manual  Station -> Station
+  14:00-15:00  Ed    manual  Station -> Mill Lane
+...
+Changes
+  Bea: was Mon 09:00-11:00 with Ann Price, manual, Elm Road -> College (no longer fits with the other lessons)
+  Ed: was Mon 11:00-12:00 with Ann Price, manual, College -> Station (no longer asked for)
+
+Booked 5 of 9 lessons, 8h of 13h.
+Kept 5 of 7 promised lessons.
+```
+
+`Changes` is who to ring. Each promise that isn't kept has a `was` line, and each other lesson in
+the new plan has a `now` line. Save the new plan under another name, since `> plan.txt` would empty
+the old one before it's read.
+
+Each lesson row in PLAN is a promise, which is kept if the new plan has the same learner, instructor,
+day, hours, car and places. No promise outranks a rule. An instructor's day is always kept if its
+promises that still suit the file break no rule, among themselves or with the rest. (NOTES.md has
+one exception, for a break or a travel time of over 24 hours.) Beyond that, the search aims to keep
+the most promises, then to give learners the most of their promised time, and then to book the most
+time. After a few edits it's several times quicker than a fresh plan, and it takes about as long as
+one if everything has to move.
+
+You may delete rows from PLAN, or add some under a day's heading, with two or more spaces between
+columns. Sums, gaps, blank lines and the `Not booked` and `Changes` sections are ignored. Any other
+line is a mistake, and so is a PLAN without its `Booked` line. Either file may be `-`, but not both.
+
+**If you delete one of two like requests, either promise may go,** unless you delete its row too.
+
 ## The file
 
 ```text
@@ -95,8 +135,9 @@ doesn't change what's booked.
 
 ## What's proved, and what's tested
 
-Every plan is **checked on every run** before it's printed, and if a bug made it fail, the program
-would stop and print no plan. That check is **proved** to pass a plan if, and only if:
+Every plan, fresh or replanned, is **checked on every run** before it's printed, and if a bug made it
+fail, the program would stop and print no plan. That check is **proved** to pass a plan if, and only
+if:
 
 - each drop-off is that instructor's next pickup, unless that's on a later day, after a break and
   the travel time;
@@ -116,6 +157,10 @@ These are **proved** of every plan, and need no check:
 - No lesson that's left out could be added, at any time, with any instructor or between any places,
   without changing another booking.
 
+The comparison behind `Changes` is **proved** to miss nothing: the promises, less those that it calls
+lost, plus the lessons that it calls new, are exactly the lessons that it's given, and none is called
+both. Reading PLAN, and turning that answer into lines and reasons, are only tested.
+
 It's also **proved** that no week is read in which an instructor's name matches a learner's. Which
 spellings match is only tested.
 
@@ -130,6 +175,11 @@ text. They don't show that the planner always finishes with a plan. So these are
 - **Quotes and the list of places.** Every list of up to seven letters, spaces, commas and quotes is
   compared with a plain reading of the rule. In random files, a place that's left off the school's
   list has to be reported, and a full list has to change nothing but spellings.
+- **That a replan keeps each day that breaks no rule.** Random weeks and their plans are edited, and
+  replanned with and without a search. A slow model says which promises have to be kept.
+- **Reading PLAN and printing `Changes`.** In random replans, and in scripted ones of up to 4,100
+  requests, PLAN's rows less the `was` lines plus the `now` lines have to be the new plan's rows.
+  The order of those lines and their reasons are tested by examples.
 - **Large weeks,** of up to 100 instructors and 4,100 requests. A script holds the printed lessons,
   gaps and totals against the file, and checks that each other request is reported. It doesn't
   judge the reasons.
@@ -137,3 +187,6 @@ text. They don't show that the planner always finishes with a plan. So these are
 The search isn't guaranteed to find the most lesson time. In the tests it never books less than first
 come, first served, matches brute force on 199 of 200 tiny weeks, and gets 94% to 100% of the best on
 tightly packed weeks for 3 to 30 instructors.
+
+Nor is a replan guaranteed to be the best. In the tests it's never worse than with `--effort 0`, and
+it matches brute force on all three aims in 300 tiny weeks.

@@ -49,6 +49,14 @@ awk -f "$audit" "$example" out
 expect_text out '  14:00-15:00  Ed       manual  Station -> Mill Lane'
 expect_text out 'Booked 7 of 10 lessons, 11h of 14h.'
 
+# And its replan.
+mv out plan
+sed 40,46d "$example" > edited
+expect_exit 0 "$PROGRAM" edited --keep plan
+expect_text out '  Ed: was Mon 11:00-12:00 with Ann Price, manual, College -> Station (no longer asked'
+expect_text out 'Booked 5 of 9 lessons, 8h of 13h.'
+expect_text out 'Kept 5 of 7 promised lessons.'
+
 # A plan that can't be written mustn't look like a success.
 if [ -c /dev/full ]; then
   expect_exit 3 sh -c '"$PROGRAM" "$1" > /dev/full' sh "$example"
