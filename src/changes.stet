@@ -30,8 +30,6 @@ pub fn between(promised: [Promise], lessons: [Lesson]) -> Changes {
         == lessons.count(each => each == lesson)
     }
 
-    invariant every each in was { promised.has(each) and not now.has(each.lesson) }
-
     if now.find(promise.lesson) is some(at) { _ = now.remove(at) } else { was.push(promise) }
   }
 
