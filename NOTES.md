@@ -1,10 +1,11 @@
 # Notes
 
 ## Open questions about the spec
-- Rules 10 and 11 can clash if a break or the `travel` time is longer than 24 hours. One chain then
-  runs through several days, and two days that break no rule may only meet through a day between
-  them whose promises are lost. Is it right that the chain wins? For now it does, and one of the two
-  days may lose promises, with their `was` lines.
+- What should become of a lesson that began before `--from`, if the edited file no longer allows it?
+  Its request or its instructor's hours may be gone, or it may break a rule with others that have
+  begun. It's meant to stay, but rule 10 says that no promise outranks a rule. For now rule 10 wins.
+  The lesson gets a `was` line, as do any that only chained through it. It then counts as never
+  given, so it uses no cap and no instructor's time, and its request may be booked again.
 
 ## Rules that must always hold
 1. Where one learner gets out is where that instructor's next learner gets in, unless a night comes
@@ -18,15 +19,22 @@
 5. No instructor works too long without a break, and a gap that's too short isn't one. Such a gap is
    work, which is timed from the first pickup after a break to the last drop-off before the next.
 6. Every lesson is either booked or reported with a true reason, and none is left out that could
-   be added to the schedule as it's printed.
+   be added to the schedule as it's printed, at or after any `--from` time.
 7. A quoted address is one place, and never chains with another by a part of its name.
 8. If the file lists its places, no plan is printed while a lesson names any other.
 9. No plan has the same name as both an instructor and a learner.
 10. A replanned week keeps all of these rules. No promise outranks them.
 11. Take the promises that still suit the file. If those of one instructor's day break no rule, among
-    themselves or with the rest, they're all kept, at any effort.
+    themselves or with the rest, they're all kept, at any effort. The exception is a chain that runs
+    from day to day through promises that are lost. If it joins two such days, which takes a break or
+    a `travel` time of over 24 hours, one may lose promises. If it joins such a day to a lesson that
+    has begun, the day gives way, by rule 14.
 12. No lesson changes without the manager being told: PLAN's lessons, less the `was` lines, plus the
     `now` lines, are exactly the new plan's.
+13. Every printed lesson that starts before the `--from` time is one of PLAN's, unchanged.
+14. A lesson in PLAN that starts before that time has begun. It's kept, however many later promises
+    have to give way, unless it no longer suits the file, or breaks a rule alone or with others that
+    have begun and are kept.
 
 ## Other rules that a user would notice
 - Hours and times lie within one day, from 00:00 to 24:00, so no lesson runs over midnight. Those
@@ -37,8 +45,11 @@
   break isn't given to them.
 - A learner may have several lessons in a day, and with different instructors.
 - A reason is about the schedule as it's printed. Where several apply, it's the last rule that any
-  instructor and time got to, in this order: the request's times, the car, the instructor's hours,
-  the lesson's length, the cap, a free instructor, the chain, a free learner, the break.
+  instructor and time got to, in this order: the request's times, what's left of them, the car, the
+  instructor's hours, the lesson's length, the cap, a free instructor, the chain, a free learner,
+  the break.
+- `no instructor has that kind of car this week` is about the whole week. If the hours with that car
+  are all before `--from`, the reason is that nobody with it works long enough at the lesson's times.
 - A good search will do, so a plan needn't have the most lesson time possible. The search is weakest
   where the `travel` time is longer than a lesson, and where a chain runs over midnight, as every
   chain does if a break is longer than a night.
@@ -62,3 +73,5 @@
   and a heading's may be left out, but other words in its place are a mistake.
 - A missing `Booked` line is reported at PLAN's last line.
 - A `was` line spells the names as PLAN does, and the day, hours and car as the program does.
+- Where lessons that have begun can't all stay, the search aims to keep the most of them before it
+  counts later promises.
