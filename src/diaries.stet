@@ -57,12 +57,15 @@ pub fn Diaries.bookings(self) -> List<Booking> {
   @by_instructor.items.flat_map(diary => diary)
 }
 
-// Returns the first booking that keeps every rule, or fails with a Reason.
+// Returns the first booking that keeps every rule and isn't in the past, or fails with a Reason.
 pub fn Diaries.find_room(self, week: Week, id: RequestId) -> Booking {
   claim if fails reason { reasons.is_true(week, @listed(), id, reason) }
 
   request = week.requests[id]
   if request.times.all(time => time.minutes() < request.length) { fail Reason.times_too_short }
+  if request.times.all(time => time.end - max(time.start, week.from) < request.length) {
+    fail Reason.times_passed
+  }
 
   var reason = Reason.no_car
   spec all = @listed()
@@ -80,7 +83,8 @@ pub fn Diaries.find_room(self, week: Week, id: RequestId) -> Booking {
           explains_shared(week, all, id, Int(who), shift.span, each, reason)
         }
 
-        hours = shift.span.overlap(time) else continue
+        shared = shift.span.overlap(time) else continue
+        hours = shared.part_from(week.from) else continue
         if hours.minutes() < request.length { continue }
         return @find_in_hours(week, id, who, hours) catch obstacle {
           reason = further(reason, obstacle)

@@ -82,6 +82,13 @@ pub fn ordinary_week(seed: Int, request_count: Size) -> Week {
   Week { instructors, learners, requests, places, travel: roughly(15, 45, edit rng) }
 }
 
+// The same week, at some minute during the times of one of its requests.
+pub fn under_way(week: Week, seed: Int) -> Week {
+  var rng = random.new(seed + 2)
+  time = rng.choice(week.requests.flat_map(request => request.times)) else return week
+  Week { ..week, from: rng.between(time.start, time.end) }
+}
+
 // Usually a whole quarter of an hour, so that limits are often met exactly, and otherwise a minute
 // to either side of one.
 fn roughly(low: Int, high: Int, edit rng: random.Rng) -> Int {

@@ -112,8 +112,14 @@ fn is_overworked(sorted: [Booking], rule: BreakRule) -> Bool {
 pub fn reason(week: Week, bookings: [Booking], id: RequestId) -> Reason? {
   request = week.requests[id]
   if request.times.all(time => time.end - time.start < request.length) { return :times_too_short }
+  has_start = request.times.any(time => {
+    any start in time.start..=time.end - request.length { start >= week.from }
+  })
+
+  if not has_start { return :times_passed }
   var furthest = Reason.no_car
   for choice in choices(week, id) {
+    if choice.span.start < week.from { continue }
     obstacle = try objection(week, bookings, choice)
     if Int(obstacle) > Int(furthest) { furthest = obstacle }
   }
@@ -127,6 +133,7 @@ pub fn most_minutes(week: Week) -> Int {
   everything = List
     .filled_by(week.requests.size, at => choices(week, RequestId(at)))
     .flat_map(each => each)
+    .filter(each => each.span.start >= week.from)
     .sorted_by(each => each.span.start)
   most_after(week, [], everything, 0)
 }

@@ -37,7 +37,7 @@ pub fn plan(week: Week, tries: Int) -> Plan {
   // The search can miss a schedule that needs no search, such as one that works through midnight.
   var planned = fill(week, [])
   if tries > 0 {
-    searched = fill(week, search.best_bookings(week, tries))
+    searched = fill(week, search.best_bookings(week.without_passed_times(), tries))
     if searched.minutes() >= planned.minutes() { planned = searched }
   }
 

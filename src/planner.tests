@@ -86,12 +86,15 @@ test "a plan keeps the rules, and nothing is left out without a true reason" (se
 }
 
 test "the tiny weeks reach every reason" {
+  is_under_way = each(false, true)
   var seen = Set<Reason>()
   for seed in 0..200 {
-    for each in plan(drawn.tiny_week(seed, 12), 0).left_out { seen.add(each.reason) }
+    whole = drawn.tiny_week(seed, 12)
+    week = if is_under_way { drawn.under_way(whole, seed) } else { whole }
+    for each in plan(week, 0).left_out { seen.add(each.reason) }
   }
 
-  expect seen == Set.of(Reason.all)
+  expect seen == Set.of(Reason.all.filter(reason => is_under_way or reason != :times_passed))
 }
 
 test "a plan for ordinary hours is sound, on any days of the week" (seed: u32) {
@@ -114,7 +117,16 @@ test "full weeks are sound too, and reach every reason on every day" {
     }
   }
 
-  expect seen.size == 7 * Reason.all.size
+  expect seen.size == 7 * Reason.all.count(reason => reason != :times_passed)
+}
+
+test "a plan for a week that's under way is sound, and books nothing in the past" (seed: u32) {
+  set_time_limit(120s)
+  whole = each(drawn.tiny_week(seed, 12, day: Int(seed) % 6), drawn.ordinary_week(seed, 30))
+  week = drawn.under_way(whole, seed)
+  planned = plan(week, each(0, 1000))
+  expect_sound(week, planned)
+  expect planned.bookings.all(booking => booking.span.start >= week.from)
 }
 
 test "a plan is sound at the shortest and longest times that a file can give" (seed: u32) {
@@ -175,4 +187,12 @@ test "tiny weeks get as much lesson time as trying every schedule finds" {
   }
 
   expect missed == [134]
+}
+
+test "so do tiny weeks that are under way" {
+  set_time_limit(120s)
+  for seed in 0..200 {
+    week = drawn.under_way(drawn.tiny_week(seed, 5), seed)
+    expect booked_minutes(week, 20_000) == model.most_minutes(week)
+  }
 }

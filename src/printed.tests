@@ -143,6 +143,7 @@ fn reason_line(week: Week, bookings: [Booking], id: RequestId) -> Text {
   reason: Reason = model.reason(week, bookings, id) else panic("a lesson that fits was left out")
   words: Text = match reason {
     :times_too_short => "none of its times is as long as the lesson"
+    :times_passed => "its times have passed"
     :no_car => "no instructor has that kind of car this week"
     :no_shared_hours => "no instructor with that kind of car works long enough at its times"
     :too_long => "it's longer than any suitable instructor may work without a break"

@@ -6,6 +6,7 @@ import ./week { Booking, Request, RequestId, Week }
 // reason for a lesson is the furthest that any instructor and time got.
 pub type Reason =
   | times_too_short
+  | times_passed
   | no_car
   | no_shared_hours
   | too_long
@@ -19,6 +20,8 @@ pub spec fn is_true(week: Week, bookings: [Booking], id: RequestId, reason: Reas
   request = week.requests.get(Int(id)) else return false
   match reason {
     :times_too_short => every time in request.times { time.end - time.start < request.length }
+    :times_passed => (any time in request.times { time.end - time.start >= request.length })
+      and every time in request.times { time.end - max(time.start, week.from) < request.length }
     :no_car => every instructor in week.instructors {
       every shift in instructor.shifts { shift.car != request.car }
     }
@@ -29,9 +32,9 @@ pub spec fn is_true(week: Week, bookings: [Booking], id: RequestId, reason: Reas
   }
 }
 
-// Whether this is one of the ways to book the request, if nothing else were booked.
+// Whether this is one of the ways that are left to book the request, if nothing else were booked.
 pub spec fn is_for(week: Week, id: RequestId, added: Booking) -> Bool {
-  added.request == id and is_as_requested(week, added)
+  added.request == id and added.span.start >= week.from and is_as_requested(week, added)
 }
 
 pub spec fn is_over_cap(week: Week, bookings: [Booking], request: Request) -> Bool {
@@ -83,10 +86,12 @@ pub spec fn is_rushed(week: Week, a: Booking, b: Booking) -> Bool {
 }
 
 // The harm that a false reason would do is to turn away a lesson that fits. This says that it can't
-// be added at any time, with any instructor or between any places.
+// be added at any time that's still to come, with any instructor or between any places.
 pub spec fn has_no_room(week: Week, bookings: [Booking], id: RequestId) -> Bool {
   every added: Booking {
-    if added.request == id { not rules.are_kept(week, bookings + [added]) }
+    if added.request == id and added.span.start >= week.from {
+      not rules.are_kept(week, bookings + [added])
+    }
   }
 }
 

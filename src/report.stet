@@ -74,6 +74,7 @@ fn reason_text(week: Week, plan: Plan, left_out: LeftOut) -> Text {
   request = week.requests[left_out.request]
   match left_out.reason {
     :times_too_short => "none of its times is as long as the lesson"
+    :times_passed => "its times have passed"
     :no_car => "no instructor has that kind of car this week"
     :no_shared_hours => "no instructor with that kind of car works long enough at its times"
     :too_long => "it's longer than any suitable instructor may work without a break"

@@ -54,6 +54,7 @@ table Wording | reason: Reason    | words: Str {
   f           | :no_chain         | "don't chain"
   g           | :learner_busy     | "another lesson or within 15m"
   h           | :needs_break      | "would work too long"
+  i           | :times_passed     | "its times have passed"
 }
 
 test "each reason has its own words" {

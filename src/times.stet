@@ -30,6 +30,11 @@ pub fn Span.overlap(self, other: Span) -> Span? {
   if start < end { Span { start, end } } else { none }
 }
 
+// What's left of the span at this time.
+pub fn Span.part_from(self, time: Time) -> Span? {
+  if time < @end { Span { start: max(@start, time), end: @end } } else { none }
+}
+
 // Sorts the spans, and joins those of one day that touch or overlap.
 pub fn merged(spans: [Span]) -> List<Span> {
   var joined = List<Span>()

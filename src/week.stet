@@ -1,5 +1,5 @@
 // What the manager supplies for one week, and the bookings that are made from it.
-import ./times { Length, Minutes, Span }
+import ./times { Length, Minutes, Span, Time }
 
 pub type InstructorId = index of Week.instructors
 pub type LearnerId = index of Week.learners
@@ -33,6 +33,7 @@ pub data Week {
   requests: List<Request>,
   places: List<Text>,
   travel: Length,  // How long it takes to get from one place to another.
+  from: Time = 0,  // What time it is. No new or moved lesson starts earlier.
 }
 
 pub data Booking {
@@ -42,6 +43,15 @@ pub data Booking {
   span: Span,
   pickup: PlaceId,
   dropoff: PlaceId,
+}
+
+// The week for a search, in which each request has only what's left of its times.
+pub fn Week.without_passed_times(self) -> Week {
+  requests = @requests.map(request => {
+    Request { ..request, times: request.times.filter_map(time => time.part_from(@from)) }
+  })
+
+  Week { ..self, requests }
 }
 
 // Whether one learner could get from the end of `first` to the start of `second`.

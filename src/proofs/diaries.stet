@@ -130,7 +130,7 @@ spec fn is_on_right_side_of_cap(
   request: Request,
   reason: Reason,
 ) -> Bool {
-  reason != :times_too_short
+  Int(reason) >= Int(Reason.no_car)
     and (Int(reason) < Int(Reason.over_cap)
       or (reason == :over_cap) == reasons.is_over_cap(week, bookings, request))
 }
