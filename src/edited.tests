@@ -15,6 +15,10 @@ pub fn tiny(seed: Int, request_count: Size) -> Replan {
 
 pub fn ordinary(seed: Int) -> Replan { of(drawn.ordinary_week(seed, 30), seed) }
 
+pub fn Replan.under_way(self, seed: Int) -> Replan {
+  Replan { ..self, week: drawn.under_way(@week, seed) }
+}
+
 pub fn of(original: Week, seed: Int) -> Replan {
   var rng = random.new(seed + 1), week = copy original
   var rows = planner.plan(week, rng.below(2) * 300).bookings.map(each => row_text(week, each))

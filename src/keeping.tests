@@ -20,12 +20,25 @@ fn expect_sound(replan: Replan, tries: Int) {
 
   for lesson in replan_model.guaranteed(week, replan.promised) {
     expect planned.bookings.any(booking => is_booked_as(week, lesson, booking))
+      or replan_model.is_cut_off(week, replan.promised, planned.bookings, lesson)
+  }
+
+  begun = replan_model.begun(week, replan.promised)
+  past = planned.bookings.filter(booking => booking.span.start < week.from)
+  expect past.all(booking => begun.any(each => is_booked_as(week, each.lesson, booking)))
+  for lesson in replan_model.guaranteed(week, begun) {
+    expect past.any(booking => is_booked_as(week, lesson, booking))
   }
 }
 
 test "a replan keeps the rules, and every day that breaks none" (seed: u32) {
   set_time_limit(120s)
   expect_sound(each(edited.tiny(seed, 12), edited.ordinary(seed)), each(0, 2000))
+}
+
+test "so does one that's under way, which keeps the past and adds nothing to it" (seed: u32) {
+  set_time_limit(120s)
+  expect_sound(each(edited.tiny(seed, 12), edited.ordinary(seed)).under_way(seed), each(0, 2000))
 }
 
 // Returns the lines from `Changes` on. In `rows`, ";" is a new line.
@@ -150,5 +163,48 @@ test "the chain outranks two sound days, if it runs through a day between them t
   expect replanned(week, rows, each(0, 2000)) == [
     "Cy: was Tue 09:00-10:00 with Ann, manual, Park -> Pier (no longer fits with the other lessons)",
     "Di: was Wed 09:00-10:00 with Ann, manual, Pier -> Ford (no longer fits with the other lessons)",
+  ]
+}
+
+// Monday is day 0.
+fn as_of(week: Week, day: Int, hour: Int) -> Week { Week { ..week, from: (day * 24 + hour) * 60 } }
+
+test "any number of later promises give way to a lesson that has begun, but not to one that's due" {
+  week = week_of(ann + learners, [
+    "Bo | 1h | manual | Mon 09:00-10:00 | Mill | Park",
+    "Cy | 1h | manual | Mon 11:00-12:00 | Pier | Pier",
+    "Di | 1h | manual | Mon 12:00-13:00 | Pier | Pier",
+  ])
+  rows = "Ann, Mon:; 09:00-10:00  Bo  manual  Mill -> Park; 11:00-12:00  Cy  manual  Pier -> Pier;"
+    + "12:00-13:00  Di  manual  Pier -> Pier"
+  (from, lost) = each((9 * 60, "Bo"), (9 * 60 + 1, "Cy Di"))
+  lines = replanned(Week { ..week, from }, rows, each(0, 20_000))
+  expect lines.map(line => line[..2]).join(" ") == lost
+}
+
+test "a sound day gives way too, if its chain runs back to a lesson that has begun" {
+  people = "instructor Ann; break 72h after 168h; manual Mon-Wed 09:00-12:00;"
+  week = week_of(people + learners.replace("Cy; cap 9h", "Cy; cap 0h"), [
+    "Bo | 1h | manual | Mon 09:00-10:00 | Mill | Park",
+    "Cy | 1h | manual | Mon-Tue 10:00-11:00 | Park | Pier",
+    "Di | 1h | manual | Wed 09:00-10:00 | Pier | Ford",
+    "Ed | 1h | manual | Wed 10:00-11:00 | Ford | Ford",
+  ])
+  rows = "Ann, Mon:; 09:00-10:00  Bo  manual  Mill -> Park;"
+    + "Ann, {each("Mon", "Tue")}:; 10:00-11:00  Cy  manual  Park -> Pier;"
+    + "Ann, Wed:; 09:00-10:00  Di  manual  Pier -> Ford; 10:00-11:00  Ed  manual  Ford -> Ford"
+  lines = replanned(as_of(week, 0, 10), rows, each(0, 2000))
+  expect lines.map(line => line[..2]).join(" ") == "Cy Di Ed"
+}
+
+test "under a lower cap, the lesson that's been had stays, though the other is longer" {
+  week = week_of(ann + "learner Bo; cap 2h", [
+    "Bo | 2h | manual | Mon-Tue 09:00-17:00 | Mill | Mill",
+    "Bo | 1h | manual | Mon-Tue 09:00-17:00 | Mill | Mill",
+  ])
+  rows = "Ann, Tue:; 09:00-11:00  Bo  manual  Mill -> Mill;"
+    + "Ann, Mon:; 09:00-10:00  Bo  manual  Mill -> Mill"
+  expect replanned(as_of(week, 1, 0), rows, each(0, 2000)) == [
+    "Bo: was Tue 09:00-11:00 with Ann, manual, Mill -> Mill (no longer fits with the other lessons)",
   ]
 }

@@ -1,5 +1,6 @@
 // A week with its promises. Each promise that still suits the file becomes a pin: an extra request
 // that allows just that lesson. So the code that times and chains requests works on promises too.
+// The file's requests lose the times that have passed, so only a pin can be booked in the past.
 import ./matching { Matching }
 import ./promises { Lesson, Promise }
 import ./week { Booking, Instructor, LearnerId, Request, RequestId, Week }
@@ -16,7 +17,7 @@ pub type Pinned {
 }
 
 pub fn Pinned.new(file: Week, promised: [Promise]) -> Pinned {
-  var week = copy file, pins = List<Booking>()
+  var week = file.without_passed_times(), pins = List<Booking>()
   var choices = List<List<RequestId>>.filled_by(file.requests.size, at => [RequestId(at)])
   var promised_minutes = SideTable<LearnerId, Int>.filled(file.learners, 0)
   for promise in promised {
@@ -37,7 +38,9 @@ pub fn Pinned.new(file: Week, promised: [Promise]) -> Pinned {
     choices.push(allowing)
   }
 
-  firm = firm_pins(week, pins, choices)
+  // Later pins give way to those that have begun, and so can't put them at fault.
+  begun = pins.filter(pin => week.has_begun(pin))
+  firm = firm_pins(week, pins, choices).union(firm_pins(week, begun, choices))
   Pinned { week, first_pin: file.requests.size, pins, choices, promised_minutes, firm }
 }
 
@@ -66,7 +69,12 @@ pub fn Pinned.as_pin(self, booking: Booking) -> Booking? {
 }
 
 // Whether this is a pin that has to be kept, because no pin of its instructor's day breaks a rule.
+// For one that has begun, only the others that have begun count.
 pub fn Pinned.is_firm(self, id: RequestId) -> Bool { @firm.has(id) }
+
+pub fn Pinned.has_begun(self, id: RequestId) -> Bool {
+  @pin(id) is some(pin) and @week.has_begun(pin)
+}
 
 // The best chain for each instructor. `bookings` is in order of instructor, and then of time.
 pub fn Pinned.best_chains(self, bookings: [Booking]) -> List<Booking> {
@@ -101,16 +109,27 @@ pub fn Pinned.best_chain(self, diary: [Booking]) -> List<Booking> {
 }
 
 // What some lessons are worth, with what matters most first.
-pub data Worth { firm: Int = 0, pins: Int = 0, minutes: Int = 0 }
+pub data Worth { begun_firm: Int = 0, firm: Int = 0, pins: Int = 0, minutes: Int = 0 }
 
 pub Worth is Ordered
 
 pub fn Worth.plus(self, other: Worth) -> Worth {
-  Worth { firm: @firm + other.firm, pins: @pins + other.pins, minutes: @minutes + other.minutes }
+  Worth {
+    begun_firm: @begun_firm + other.begun_firm,
+    firm: @firm + other.firm,
+    pins: @pins + other.pins,
+    minutes: @minutes + other.minutes,
+  }
 }
 
 pub fn Pinned.worth(self, id: RequestId) -> Worth {
-  Worth { firm: Int(@is_firm(id)), pins: Int(@is_pin(id)), minutes: @week.requests[id].length }
+  is_firm = @is_firm(id)
+  Worth {
+    begun_firm: Int(is_firm and @has_begun(id)),
+    firm: Int(is_firm),
+    pins: Int(@is_pin(id)),
+    minutes: @week.requests[id].length,
+  }
 }
 
 fn firm_pins(week: Week, pins: [Booking], choices: [List<RequestId>]) -> Set<RequestId> {

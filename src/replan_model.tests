@@ -48,6 +48,29 @@ pub fn guaranteed(week: Week, promised: [Promise]) -> List<Lesson> {
   })
 }
 
+pub fn begun(week: Week, promised: [Promise]) -> List<Promise> {
+  promised.filter(each => each.lesson.span.start < week.from)
+}
+
+// Whether the day of this guaranteed lesson is still to come, and doesn't chain with the last
+// lesson that its instructor has begun. Whatever came between them has been lost.
+pub fn is_cut_off(week: Week, promised: [Promise], bookings: [Booking], lesson: Lesson) -> Bool {
+  day = guaranteed(week, promised).filter(each => {
+    each.instructor == lesson.instructor and each.span.day() == lesson.span.day()
+  })
+
+  first = model.in_order(day.map(each => ways(week, each)[0]))[0]
+  past =
+    bookings.filter(each => each.instructor == first.instructor and each.span.start < week.from)
+  last = past.max_by(each => each.span.start) else return false
+  last.span.day() < first.span.day()
+    and model.has_broken_chain(
+      [last, first],
+      week.instructors[first.instructor].breaks,
+      week.travel,
+    )
+}
+
 fn breaks_a_rule(week: Week, all: [List<Booking>], at: Int) -> Bool {
   own = all[at][0]
   rivals = (all[..at] + all[at + 1..]).filter(each => each[0].learner == own.learner)

@@ -45,6 +45,8 @@ pub data Booking {
   dropoff: PlaceId,
 }
 
+pub fn Week.has_begun(self, booking: Booking) -> Bool { booking.span.start < @from }
+
 // The week for a search, in which each request has only what's left of its times.
 pub fn Week.without_passed_times(self) -> Week {
   requests = @requests.map(request => {
