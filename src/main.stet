@@ -1,4 +1,4 @@
-// lessons FILE [--effort N] [--keep PLAN]
+// lessons FILE [--effort N] [--keep PLAN] [--from TIME]
 //
 // Reads a week's instructors and requested lessons, plans it, and prints the plan.
 import cli
@@ -7,6 +7,7 @@ import system
 import ./plan_file
 import ./planner
 import ./report
+import ./times
 import ./week_file
 
 type Effort = Int where 0 <= it <= 1_000_000
@@ -17,9 +18,11 @@ data Options {
   effort: Effort = 10,   // how long to search: twice the number takes up to twice the time
   // an earlier plan to change as little as possible
   keep: cli.FileOrDash?,
+  // what time it is, such as "Thu 08:00": no new or moved lesson starts earlier
+  from: Text = "Mon 00:00",
 }
 
-Options is cli.Cli { file as "FILE", keep as "--keep PLAN" }
+Options is cli.Cli { file as "FILE", keep as "--keep PLAN", from as "--from TIME" }
 
 // A larger week needs more tries. A small one gets extra, since they take no time that anyone
 // notices.
@@ -38,12 +41,18 @@ fn main() -> u8 {
     return report_error(2, "FILE and PLAN can't both be standard input")
   }
 
+  from = times.parse_time(options.from) else return report_error(
+    2,
+    "--from needs a day and a time such as \"Thu 08:00\", but got \"{options.from}\"",
+  )
+
   contents = read_all(options.file) catch e { return report_error(2, "{e}") }
   old_plan = options.keep.map(plan => read_all(plan)) catch e { return report_error(2, "{e}") }
-  week = week_file.parse(contents) catch mistake {
+  var week = week_file.parse(contents) catch mistake {
     return report_error(1, "line {mistake.line}: {mistake.message}")
   }
 
+  week.from = from
   promised = old_plan.map(text => plan_file.parse(week, text)) catch mistake {
     name = options.keep?.text() else panic("there's a PLAN")
     return report_error(1, "{name}: line {mistake.line}: {mistake.message}")

@@ -301,13 +301,13 @@ test "a PLAN that can't be read, or two files from standard input, exit with 2" 
 }
 
 // Also hands the new plan back, when every one of its lessons has to be kept.
-fn expect_sound_replan(replan: Replan, seed: Int) {
+fn expect_sound_replan(replan: Replan, seed: Int, options: Str = "") {
   file = written.file(replan.week, seed)
   with_plan(file.text, replan.plan_text, () => {
-    first = run_command("week --keep plan.txt --effort {seed % 2}")
+    first = run_command("week --keep plan.txt --effort {seed % 2} {options}")
     expect first.exit_code == 0 and first.stderr == ""
     printed.expect_sound_replan(file.meaning, replan.plan_text, first.stdout)
-    second = run_command("week --keep - --effort 0", input: first.stdout)
+    second = run_command("week --keep - --effort 0 {options}", input: first.stdout)
     printed.expect_sound_replan(file.meaning, first.stdout, second.stdout)
     expect not second.stdout.contains(": was ")
   })
@@ -319,6 +319,15 @@ test "a printed replan keeps the rules, and tells of every change" (seed: u32) w
     if seed % 3 == 0 { edited.tiny(seed, 12) } else { edited.ordinary(seed) },
     seed,
   )
+}
+
+test "so does one from a given time, and no change is into the past" (seed: u32) with scenarios {
+  set_time_limit(120s)
+  whole = if seed % 3 == 0 { edited.tiny(seed, 12) } else { edited.ordinary(seed) }
+  replan = whole.under_way(seed)
+  day = min(replan.week.from / (24 * 60), 6)
+  time = "{written.day_names[day]} {written.clock(replan.week.from - day * 24 * 60)}"
+  expect_sound_replan(replan, seed, "--from '{time}'")
 }
 
 const chain_of_three = """
@@ -467,4 +476,188 @@ test "under a lower cap, the longer promise is kept" with scenarios {
     Kept 1 of 2 promised lessons.
 
     """)
+}
+
+test "a --from that isn't one day and one time exits with 2" with scenarios {
+  time = each(
+    "",
+    "12:00",
+    "Wed",
+    "Wed 24:01",
+    "Wed 9",
+    "We 09:00",
+    "Mon-Tue 09:00",
+    "Wed 09:00-10:00",
+    "Wed 09:00, Thu 09:00",
+  )
+  stderr = "lessons: --from needs a day and a time such as \"Thu 08:00\", but got \"{time}\"\n"
+  with_week(two_requests, () => {
+    expect run_command("week --from '{time}'") == CommandResult { exit_code: 2, stderr }
+  })
+}
+
+test "a lesson may start at the --from time, but no earlier" with scenarios {
+  lessons = [
+    "Bea | 1h | manual | Wed 09:00-13:00 | Mill | Mill",
+    "Carl | 1h | manual | Mon 09:00-13:00, Wed 09:00-12:59 | Mill | Mill",
+    "Dee | 1h | manual | Mon 09:00-09:30 | Mill | Mill",
+    "Ed | 1h | automatic | Mon 09:00-13:00 | Mill | Mill",
+  ]
+  stdout = """
+    Ann, Monday: no lessons
+
+    Ann, Wednesday: 1h
+      12:00-13:00  Bea  manual  Mill -> Mill
+
+    Not booked
+      Carl, 1h manual (line 19): its times have passed
+      Dee, 1h manual (line 25): none of its times is as long as the lesson
+      Ed, 1h automatic (line 31): its times have passed
+
+    Booked 1 of 4 lessons, 1h of 4h.
+
+    """
+  week = morning(["Bea", "Carl", "Dee", "Ed"], lessons, "Mon 09:00-13:00, Wed 09:00-13:00")
+  with_week(week, () => {
+    expect run_command("week --from 'Wed 12:00'") == CommandResult { stdout }
+  })
+}
+
+fn expect_replan_from(time: Str, week: Str, plan: Str, stdout: Str) {
+  with_plan(week, plan, () => {
+    command = "week --keep plan.txt --from '{time}'"
+    expect run_command(command) == CommandResult { stdout }
+    expect run_command("{command} --effort 0") == CommandResult { stdout }
+  })
+}
+
+test "an absent instructor's learners aren't moved to earlier in the week" with scenarios {
+  lessons = [
+    "Bea | 1h | manual | Mon 09:00-11:00, Thu 09:00-11:00, Fri 09:00-11:00 | Mill | Mill",
+    "Carl | 1h | manual | Mon 09:00-11:00, Thu 09:00-11:00 | Mill | Mill",
+  ]
+  week = morning(["Bea", "Carl"], lessons, "Mon 09:00-11:00, Fri 09:00-10:00")
+  plan = """
+    Ann, Monday: no lessons
+
+    Ann, Thursday: 2h
+      09:00-10:00  Bea   manual  Mill -> Mill
+      10:00-11:00  Carl  manual  Mill -> Mill
+
+    Ann, Friday: no lessons
+
+    Booked 2 of 2 lessons, 2h of 2h.
+
+    """
+  expect_replan_from("thursday 8:00", week, plan, """
+    Ann, Monday: no lessons
+
+    Ann, Friday: 1h
+      09:00-10:00  Bea  manual  Mill -> Mill
+
+    Not booked
+      Carl, 1h manual (line 15): no instructor with that kind of car works long enough at its times
+
+    Changes
+      Bea: was Thu 09:00-10:00 with Ann, manual, Mill -> Mill (the instructor isn't available)
+      Bea: now Fri 09:00-10:00 with Ann, manual, Mill -> Mill
+      Carl: was Thu 10:00-11:00 with Ann, manual, Mill -> Mill (the instructor isn't available)
+
+    Booked 1 of 2 lessons, 1h of 2h.
+    Kept 0 of 2 promised lessons.
+
+    """)
+}
+
+test "a cancellation is bridged from a lesson that's in progress" with scenarios {
+  lessons = [
+    "Bea | 1h | manual | Wed 09:00-12:00 | Mill | Park",
+    "Dee | 1h | manual | Wed 09:00-12:00 | Park | Pier",
+    "Ed | 1h | manual | Wed 09:00-12:00 | Pier | Mill",
+    "Fay | 1h | manual | Wed 09:00-10:00 | Mill | Mill",
+  ]
+  week = morning(["Bea", "Carl", "Dee", "Ed", "Fay"], lessons, "Wed 09:00-12:00")
+  plan = chain_of_three.replace("Monday", "Wednesday") + "Booked 3 of 5 lessons, 3h of 5h.\n"
+  expect_replan_from("Wed 09:30", week, plan, """
+    Ann, Wednesday: 3h
+      09:00-10:00  Bea  manual  Mill -> Park
+      10:00-11:00  Dee  manual  Park -> Pier
+      11:00-12:00  Ed   manual  Pier -> Mill
+
+    Not booked
+      Fay, 1h manual (line 33): its times have passed
+
+    Changes
+      Carl: was Wed 10:00-11:00 with Ann, manual, Park -> Pier (no longer asked for)
+      Dee: now Wed 10:00-11:00 with Ann, manual, Park -> Pier
+
+    Booked 3 of 4 lessons, 3h of 4h.
+    Kept 2 of 3 promised lessons.
+
+    """)
+}
+
+test "of two like lessons with one request, the one that's still to come goes" with scenarios {
+  lessons = [
+    "Bea | 1h | manual | Mon 09:00-10:00, Fri 10:00-11:00 | Park | Pier",
+    "Carl | 1h | manual | Fri 09:00-10:00 | Mill | Park",
+    "Dee | 1h | manual | Fri 11:00-12:00 | Pier, Park | Mill",
+  ]
+  week = morning(["Bea", "Carl", "Dee"], lessons, "Mon 09:00-10:00, Fri 09:00-12:00")
+  plan = """
+    Ann, Monday: 1h
+      09:00-10:00  Bea  manual  Park -> Pier
+
+    Ann, Friday: 3h
+      09:00-10:00  Carl  manual  Mill -> Park
+      10:00-11:00  Bea   manual  Park -> Pier
+      11:00-12:00  Dee   manual  Pier -> Mill
+
+    Booked 4 of 4 lessons, 4h of 4h.
+
+    """
+  expect_replan_from("Wed 12:00", week, plan, """
+    Ann, Monday: 1h
+      09:00-10:00  Bea  manual  Park -> Pier
+
+    Ann, Friday: 2h
+      09:00-10:00  Carl     manual  Mill -> Park
+      10:00-11:00  (break)
+      11:00-12:00  Dee      manual  Park -> Mill
+
+    Changes
+      Bea: was Fri 10:00-11:00 with Ann, manual, Park -> Pier (no longer asked for)
+      Dee: was Fri 11:00-12:00 with Ann, manual, Pier -> Mill (no longer fits with the other lessons)
+      Dee: now Fri 11:00-12:00 with Ann, manual, Park -> Mill
+
+    Booked 3 of 3 lessons, 3h of 3h.
+    Kept 2 of 4 promised lessons.
+
+    """)
+}
+
+test "a reason speaks only of the starts that are left" with scenarios {
+  lessons = [
+    "Bea | 1h | manual | Fri 09:00-10:00 | Mill | Mill",
+    "Carl | 1h | manual | Mon 09:00-12:00, Fri 09:00-12:00 | Mill | Mill",
+  ]
+  week = morning(["Bea", "Carl"], lessons, "Mon 09:00-12:00, Fri 09:00-10:00")
+  days = "Ann, Monday: no lessons\n\nAnn, Friday: 1h\n  09:00-10:00  Bea  manual  Mill -> Mill\n\n"
+  (time, reason) = each(
+    ("Tue 00:00", "every suitable instructor is booked at its times"),
+    ("Sun 24:00", "its times have passed"),
+  )
+  expect_replan_from(
+    time,
+    week,
+    days + "Booked 1 of 1 lesson, 1h of 1h.\n",
+    days + """
+      Not booked
+        Carl, 1h manual (line 15): {reason}
+
+      Booked 1 of 2 lessons, 1h of 2h.
+      Kept 1 of 1 promised lesson.
+
+      """,
+  )
 }

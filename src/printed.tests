@@ -185,6 +185,7 @@ pub fn expect_sound_replan(week: Week, old_plan: Str, text: Str) {
   promised = lessons.size
   for line in changes.map(each => each.trim().lower_ascii()) {
     if line.contains(": now ") {
+      expect start_of(line.cut_text(": now ").1 else panic("a lesson")) >= week.from
       added.push(line.replace(": now ", ": "))
     } else {
       lost = line.cut_text(" (").0.replace(": was ", ": ")
@@ -196,6 +197,13 @@ pub fn expect_sound_replan(week: Week, old_plan: Str, text: Str) {
   expect (lessons + added).sorted() == lessons_in(text).sorted()
   noun = if promised == 1 { "lesson" } else { "lessons" }
   expect kept_line == "{lessons.size} of {promised} promised {noun}.\n"
+}
+
+// `lesson` begins as in "mon 09:00-10:00".
+fn start_of(lesson: Str) -> Int {
+  day = day_names.find_where(name => name[..3].equals_no_case_ascii(lesson[..3]))
+    else panic("a day")
+  read_time(day, lesson[4..9])
 }
 
 // Each lesson is written as a change would be, in lower case and without "was" or "now".

@@ -1,5 +1,6 @@
 // Times in the week and lengths of time, and how people write them. Everything is in whole minutes,
 // and a time counts them from the start of Monday.
+import unicode
 
 pub const minutes_per_day = 24 * 60
 pub const days_per_week = 7
@@ -69,6 +70,12 @@ pub fn parse_spans(text: Str) -> List<Span>? {
   monday = try parse_hours(hours)
   if last < first { return none }
   List.filled_by(last - first + 1, offset => monday.days_later(first + offset))
+}
+
+// Reads "Thu 08:00".
+pub fn parse_time(text: Str) -> Time? {
+  [day, clock] = unicode.words(text) else return none
+  (try parse_day(day)) * minutes_per_day + (try parse_clock(clock))
 }
 
 // Reads "09:00-12:00", as those hours on Monday.

@@ -38,6 +38,12 @@ test "days or hours that are malformed or run backward are refused" {
   expect parse_spans(text) is none
 }
 
+test "a time is one day and one time of day" {
+  expect parse_time("Mon 00:00") == 0 and parse_time("Sun 24:00") == 10080
+  expect parse_time(each("Thu 08:00", " THURSDAY  8:00 ", "thu\u{a0}08:00")) == 4800
+  expect parse_time("Mon 24:00") == 1440 and parse_time("Tue 00:00") == 1440
+}
+
 test "a span reads back as it's printed" (day: u8, from: Time, until: Time) {
   midnight = Int(day) % days_per_week * minutes_per_day
   (a, b) = (from % minutes_per_day, until % minutes_per_day)
