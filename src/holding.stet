@@ -9,10 +9,7 @@ import ./week { Booking, LearnerId, RequestId }
 // any lessons that bridge the broken links between them.
 pub fn first_schedule(pinned: Pinned) -> List<Booking> {
   var held = Held(pinned)
-  for pin in pinned.pins.sorted_by(each => not pinned.is_firm(each.request)) {
-    if held.has_room_for(pin) { _ = held.add(pin) }
-  }
-
+  held.add_unchained(pinned.pins)
   for diary in copy held.diaries.by_instructor.items {
     for at in 1..diary.size {
       if not can_link(pinned.week, diary[at - 1], diary[at]) {
@@ -26,13 +23,20 @@ pub fn first_schedule(pinned: Pinned) -> List<Booking> {
 
 // Adds whatever still fits: first pins, then lessons for displaced learners, and then any others.
 pub fn topped_up(pinned: Pinned, bookings: [Booking]) -> List<Booking> {
-  var held = Held(pinned)
-  for booking in bookings {
-    if not held.add(booking) { panic("each lesson has a request") }
-  }
-
-  while held.add_pins() or held.add_requests(:displaced) or held.add_requests(:anyone) {}
+  var held = Held.of(pinned, with_begun_pins(pinned, bookings))
+  while held.add_pins(pinned.pins) or held.add_requests(:displaced) or held.add_requests(:anyone) {}
   held.diaries.bookings()
+}
+
+// Brings back each pin that has begun, and that only later lessons keep out. Those then give way.
+fn with_begun_pins(pinned: Pinned, bookings: [Booking]) -> List<Booking> {
+  week = pinned.week
+  begun = pinned.pins.filter(pin => week.has_begun(pin))
+  var held = Held.of(pinned, bookings.filter(each => week.has_begun(each)))
+  if not held.add_pins(begun) { return bookings }
+  while held.add_pins(begun) {}
+  held.add_unchained(bookings.filter(each => not week.has_begun(each)))
+  pinned.best_chains(held.diaries.bookings())
 }
 
 // Bookings that keep every rule, except that their chains may be broken.
@@ -47,6 +51,15 @@ fn Held.new(pinned: Pinned) -> Held {
   Held { pinned, diaries: Diaries(pinned.week), matching: Matching() }
 }
 
+fn Held.of(pinned: Pinned, bookings: [Booking]) -> Held {
+  var held = Held(pinned)
+  for booking in bookings {
+    if not held.add(booking) { panic("each lesson has a request") }
+  }
+
+  held
+}
+
 // Returns false if none of the file's requests is left for the booking.
 fn Held.add(edit self, found: Booking) -> Bool {
   booking = @pinned.as_pin(found) else found
@@ -56,17 +69,28 @@ fn Held.add(edit self, found: Booking) -> Bool {
   true
 }
 
-// Ignores the chain, since a later pin may mend it.
-fn Held.has_room_for(self, pin: Booking) -> Bool {
+// Adds those that there's room for, with firm pins first and then those that have begun. It ignores
+// the chain, since a later one may mend it.
+fn Held.add_unchained(edit self, bookings: [Booking]) {
+  in_turn = bookings.sorted_by(each => {
+    (not @pinned.is_firm(each.request), not @pinned.has_begun(each.request))
+  })
+
+  for booking in in_turn {
+    if @has_room_for(booking) { _ = @add(booking) }
+  }
+}
+
+fn Held.has_room_for(self, booking: Booking) -> Bool {
   week = @pinned.week
-  taken = @diaries.by_learner[pin.learner]
-  taught = @diaries.by_instructor[pin.instructor]
-  minutes = taken.sum(each => each.span.minutes()) + pin.span.minutes()
-  diary = (taught + [pin]).sorted_by(each => each.span.start)
-  minutes <= week.learners[pin.learner].cap
-    and taken.all(other => can_take_both(week, pin, other))
-    and taught.all(other => other.span.overlap(pin.span) is none)
-    and overworking(week.instructors[pin.instructor], diary).is_empty()
+  taken = @diaries.by_learner[booking.learner]
+  taught = @diaries.by_instructor[booking.instructor]
+  minutes = taken.sum(each => each.span.minutes()) + booking.span.minutes()
+  diary = (taught + [booking]).sorted_by(each => each.span.start)
+  minutes <= week.learners[booking.learner].cap
+    and taken.all(other => can_take_both(week, booking, other))
+    and taught.all(other => other.span.overlap(booking.span) is none)
+    and overworking(week.instructors[booking.instructor], diary).is_empty()
 }
 
 fn Held.is_displaced(self, learner: LearnerId) -> Bool {
@@ -108,9 +132,9 @@ fn Held.find_between(self, id: RequestId, first: Booking, second: Booking) -> Bo
 }
 
 // Returns whether it added any.
-fn Held.add_pins(edit self) -> Bool {
+fn Held.add_pins(edit self, pins: [Booking]) -> Bool {
   var has_added = false
-  for pin in @pinned.pins {
+  for pin in pins {
     if @settled.has(pin.request) { continue }
     _ = @diaries.find_in_hours(@pinned.week, pin.request, pin.instructor, pin.span) catch _ {
       continue

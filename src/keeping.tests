@@ -29,6 +29,9 @@ fn expect_sound(replan: Replan, tries: Int) {
   for lesson in replan_model.guaranteed(week, begun) {
     expect past.any(booking => is_booked_as(week, lesson, booking))
   }
+
+  // No lesson that has begun is lost for the sake of a later one.
+  expect not begun.any(each => replan_model.could_join(week, past, each.lesson))
 }
 
 test "a replan keeps the rules, and every day that breaks none" (seed: u32) {
@@ -92,7 +95,7 @@ test "a bridge and a displaced learner come first, even with no search" {
   ]
 }
 
-fn aims_met(replan: Replan, tries: Int) -> (Int, Int, Int) {
+fn aims_met(replan: Replan, tries: Int) -> (Int, Int, Int, Int) {
   planned = planner.replan(replan.week, replan.promised, tries)
   replan_model.aims(replan.week, replan.promised, planned.bookings)
 }
@@ -207,4 +210,54 @@ test "under a lower cap, the lesson that's been had stays, though the other is l
   expect replanned(as_of(week, 1, 0), rows, each(0, 2000)) == [
     "Bo: was Tue 09:00-11:00 with Ann, manual, Mill -> Mill (no longer fits with the other lessons)",
   ]
+}
+
+test "a lesson that has begun is lost if the file no longer allows it" {
+  people = "school; break 30m after 4h; instructor Ann; manual Mon 09:00-17:00; learner Bo; cap 9h"
+  (before, after, reason) = each(
+    ("Mon 09:00", "Mon 09:01", "the instructor isn't available"),
+    ("cap 9h", "cap 59m", "no longer fits with the other lessons"),
+    ("after 4h", "after 59m", "no longer fits with the other lessons"),
+  )
+  week =
+    week_of(people.replace(before, after), ["Bo | 1h | manual | Mon 09:00-10:00 | Mill | Mill"])
+  rows = "Ann, Mon:; 09:00-10:00  Bo  manual  Mill -> Mill"
+  expect replanned(as_of(week, 1, 0), rows, each(0, 2000))
+    == ["Bo: was Mon 09:00-10:00 with Ann, manual, Mill -> Mill ({reason})"]
+}
+
+test "if that breaks a chain, the most begun lessons are kept, and then the most promises" {
+  week = week_of(ann + learners, [
+    "Bo | 1h | manual | Mon 09:00-10:00 | Mill | Mill",
+    "Bo | 1h | manual | Mon 10:00-11:00 | Mill | Park",
+    "Di | 1h | manual | Mon 12:00-13:00 | Pier | Pier",
+    "Ed | 1h | manual | Mon 14:00-15:00 | Pier | Pier",
+    "Ed | 1h | manual | Mon 15:00-16:00 | Pier | Pier",
+  ])
+  (first, lost) = each(("", "Bo Cy"), ("09:00-10:00  Bo  manual  Mill -> Mill", "Cy Di Ed Ed"))
+  rows = "Ann, Mon:; {first}; 10:00-11:00  Bo  manual  Mill -> Park;"
+    + "11:00-12:00  Cy  manual  Park -> Pier; 12:00-13:00  Di  manual  Pier -> Pier;"
+    + "14:00-15:00  Ed  manual  Pier -> Pier; 15:00-16:00  Ed  manual  Pier -> Pier"
+  lines = replanned(as_of(week, 0, 14), rows, each(0, 20_000))
+  expect lines.map(line => line[..2]).join(" ") == lost
+}
+
+test "a begun lesson comes back if the one that kept it out is lost too" {
+  seed = each(396, 6160, 8481)
+  expect_sound(edited.ordinary(seed).under_way(seed), each(0, 500))
+}
+
+// The search doesn't promise the best schedule, so these weeks are fixed, and its misses are named.
+// In both, PLAN has one instructor begin two lessons that overlap. The other of the two does better
+// in the end, but loses a promise on the way, and the search never takes such a step.
+test "tiny replans that are under way meet the aims as well as trying every schedule does" {
+  set_time_limit(120s)
+  var missed = List<Int>()
+  for seed in 0..300 {
+    replan = edited.tiny(seed, 6).under_way(seed)
+    best = replan_model.best_aims(replan.week, replan.promised)
+    if aims_met(replan, 20_000) != best { missed.push(seed) }
+  }
+
+  expect missed == [161, 228]
 }

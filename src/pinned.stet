@@ -109,13 +109,20 @@ pub fn Pinned.best_chain(self, diary: [Booking]) -> List<Booking> {
 }
 
 // What some lessons are worth, with what matters most first.
-pub data Worth { begun_firm: Int = 0, firm: Int = 0, pins: Int = 0, minutes: Int = 0 }
+pub data Worth {
+  begun_firm: Int = 0,
+  begun: Int = 0,
+  firm: Int = 0,
+  pins: Int = 0,
+  minutes: Int = 0,
+}
 
 pub Worth is Ordered
 
 pub fn Worth.plus(self, other: Worth) -> Worth {
   Worth {
     begun_firm: @begun_firm + other.begun_firm,
+    begun: @begun + other.begun,
     firm: @firm + other.firm,
     pins: @pins + other.pins,
     minutes: @minutes + other.minutes,
@@ -123,9 +130,10 @@ pub fn Worth.plus(self, other: Worth) -> Worth {
 }
 
 pub fn Pinned.worth(self, id: RequestId) -> Worth {
-  is_firm = @is_firm(id)
+  (is_firm, has_begun) = (@is_firm(id), @has_begun(id))
   Worth {
-    begun_firm: Int(is_firm and @has_begun(id)),
+    begun_firm: Int(is_firm and has_begun),
+    begun: Int(has_begun),
     firm: Int(is_firm),
     pins: Int(@is_pin(id)),
     minutes: @week.requests[id].length,
@@ -215,7 +223,7 @@ pub fn overworking(instructor: Instructor, diary: [Booking]) -> List<RequestId> 
 
 // How well a schedule meets a replan's aims, with what matters most first. `honored` is the part of
 // each learner's promised time that they get.
-pub data Score { firm: Int = 0, kept: Int = 0, honored: Int = 0, minutes: Int = 0 }
+pub data Score { firm: Int = 0, begun: Int = 0, kept: Int = 0, honored: Int = 0, minutes: Int = 0 }
 
 pub Score is Ordered
 
@@ -227,6 +235,7 @@ pub fn Pinned.score(self, bookings: [Booking]) -> Score {
   by_learner = bookings.group_by(each => each.learner)
   Score {
     firm: bookings.count(each => @is_firm(each.request)),
+    begun: bookings.count(each => @has_begun(each.request)),
     kept: bookings.count(each => @is_pin(each.request)),
     honored: by_learner
       .map((learner, taken) => @honored(learner, taken.sum(each => each.span.minutes())))

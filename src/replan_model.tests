@@ -71,6 +71,16 @@ pub fn is_cut_off(week: Week, promised: [Promise], bookings: [Booking], lesson: 
     )
 }
 
+// Whether this promise could be kept along with these bookings, which may swap requests for it.
+pub fn could_join(week: Week, bookings: [Booking], lesson: Lesson) -> Bool {
+  own = ways(week, lesson)
+  wanting = bookings
+    .filter(each => lesson.learner == each.learner)
+    .map(each => ways(week, promises.lesson_of(week, each)))
+  own.any(way => model.objection(week, bookings, way) is none)
+    and most_served(wanting + [own]) > wanting.size
+}
+
 fn breaks_a_rule(week: Week, all: [List<Booking>], at: Int) -> Bool {
   own = all[at][0]
   rivals = (all[..at] + all[at + 1..]).filter(each => each[0].learner == own.learner)
@@ -109,8 +119,9 @@ fn breaks_a_rule(week: Week, all: [List<Booking>], at: Int) -> Bool {
   own.span.end - from > rule.after or until - own.span.start > rule.after
 }
 
-// The promises kept, the promised time that learners get, and all the lesson time.
-pub fn aims(week: Week, promised: [Promise], bookings: [Booking]) -> (Int, Int, Int) {
+// The lessons kept that have begun, all the promises kept, the promised time that learners get, and
+// all the lesson time.
+pub fn aims(week: Week, promised: [Promise], bookings: [Booking]) -> (Int, Int, Int, Int) {
   kept = bookings.count(booking => promised.any(each => is_booked_as(week, each.lesson, booking)))
   var honored = 0
   for learner: LearnerId, _ in week.learners {
@@ -122,17 +133,22 @@ pub fn aims(week: Week, promised: [Promise], bookings: [Booking]) -> (Int, Int, 
     )
   }
 
-  (kept, honored, bookings.sum(each => each.span.minutes()))
+  past = bookings.count(each => each.span.start < week.from)
+  (past, kept, honored, bookings.sum(each => each.span.minutes()))
 }
 
 // The best aims of any schedule that keeps the guaranteed promises. It's only for tiny weeks.
-pub fn best_aims(week: Week, promised: [Promise]) -> (Int, Int, Int) {
+pub fn best_aims(week: Week, promised: [Promise]) -> (Int, Int, Int, Int) {
   everything = List
     .filled_by(week.requests.size, at => model.choices(week, RequestId(at)))
     .flat_map(each => each)
     .filter(each => model.objection(week, [], each) is none)
+    .filter(each => {
+      each.span.start >= week.from or promised.any(one => is_booked_as(week, one.lesson, each))
+    })
     .sorted_by(each => each.span.start)
-  best_after(week, promised, guaranteed(week, promised), [], everything)
+  needed = guaranteed(week, promised) + guaranteed(week, begun(week, promised))
+  best_after(week, promised, needed, [], everything)
 }
 
 fn best_after(
@@ -141,8 +157,8 @@ fn best_after(
   needed: [Lesson],
   chosen: [Booking],
   later: [Booking],
-) -> (Int, Int, Int) {
-  var best = if needed.is_empty() { aims(week, promised, chosen) } else { (0, 0, 0) }
+) -> (Int, Int, Int, Int) {
+  var best = if needed.is_empty() { aims(week, promised, chosen) } else { (0, 0, 0, 0) }
   for at, next in later {
     if needed.any(lesson => lesson.span.start < next.span.start) { break }
     if model.objection(week, chosen, next) is not none { continue }
