@@ -1,7 +1,8 @@
 // Plans a week: which lessons are booked, and why each of the others isn't.
+import ./changes
 import ./diaries { Diaries }
 import ./keeping
-import ./promises { Promise }
+import ./promises { Lesson, Promise }
 import ./reasons { Reason }
 import ./rules
 import ./search
@@ -27,12 +28,31 @@ pub spec fn has_true_reasons(week: Week, planned: Plan) -> Bool {
   }
 }
 
+// Every lesson that starts before the week's `from` time is one of the promises, unchanged.
+pub spec fn adds_nothing_to_past(week: Week, promised: [Promise], bookings: [Booking]) -> Bool {
+  every booking in bookings {
+    booking.span.start >= week.from or any promise in promised { keeps(week, booking, promise) }
+  }
+}
+
+pub spec fn keeps(week: Week, booking: Booking, promise: Promise) -> Bool {
+  request = week.requests.get(Int(booking.request)) else return false
+  lesson = promise.lesson
+  lesson.learner == booking.learner
+    and lesson.instructor == booking.instructor
+    and lesson.span == booking.span
+    and lesson.car == request.car
+    and lesson.pickup == booking.pickup
+    and lesson.dropoff == booking.dropoff
+}
+
 // `tries` is how many changes the search may try. With 0, it's first come, first served.
 pub fn plan(week: Week, tries: Int) -> Plan {
   claim rules.are_kept(week, result.bookings) and rules.are_in_order(result.bookings)
   claim accounts_for_each_request(week, result)
   claim has_true_reasons(week, result)
   claim every each in result.left_out { reasons.has_no_room(week, result.bookings, each.request) }
+  claim every booking in result.bookings { booking.span.start >= week.from }
 
   // The search can miss a schedule that needs no search, such as one that works through midnight.
   var planned = fill(week, [])
@@ -41,7 +61,7 @@ pub fn plan(week: Week, tries: Int) -> Plan {
     if searched.minutes() >= planned.minutes() { planned = searched }
   }
 
-  checked(week, planned)
+  checked(week, [], planned)
 }
 
 // Plans the week again, and changes as little as it can of what was promised. With no promises,
@@ -51,20 +71,23 @@ pub fn replan(week: Week, promised: [Promise], tries: Int) -> Plan {
   claim accounts_for_each_request(week, result)
   claim has_true_reasons(week, result)
   claim every each in result.left_out { reasons.has_no_room(week, result.bookings, each.request) }
+  claim adds_nothing_to_past(week, promised, result.bookings)
 
   if promised.is_empty() { return plan(week, tries) }
-  checked(week, fill(week, keeping.best_bookings(week, promised, tries)))
+  checked(week, promised, fill(week, keeping.best_bookings(week, promised, tries)))
 }
 
-fn checked(week: Week, take planned: Plan) -> Plan {
+fn checked(week: Week, promised: [Promise], take planned: Plan) -> Plan {
   proved require has_true_reasons(week, planned)
   claim rules.are_kept(week, result.bookings) and rules.are_in_order(result.bookings)
   claim accounts_for_each_request(week, result)
   claim has_true_reasons(week, result)
   claim every each in result.left_out { reasons.has_no_room(week, result.bookings, each.request) }
+  claim adds_nothing_to_past(week, promised, result.bookings)
 
   if not rules.check(week, planned.bookings) { panic("the planned schedule breaks a rule") }
   if not check_requests(week, planned) { panic("the plan loses or repeats a request") }
+  if not check_past(week, promised, planned.bookings) { panic("the plan changes the past") }
   prove every each in planned.left_out {
     reasons.has_no_room(week, planned.bookings, each.request)
   } by {
@@ -82,6 +105,30 @@ fn check_requests(week: Week, planned: Plan) -> Bool {
   requested = List.filled_by(week.requests.size, at => at)
   prove requested == range_list(0, week.requests.size)
   named.sorted() == requested
+}
+
+fn check_past(week: Week, promised: [Promise], bookings: [Booking]) -> Bool {
+  claim result == adds_nothing_to_past(week, promised, bookings)
+
+  for booking in bookings {
+    if not week.has_begun(booking) { continue }
+    lesson = promises.lesson_of(week, booking)
+    if not promised.any(promise => promise.lesson == lesson) { return false }
+  }
+
+  true
+}
+
+// The harm in changing the past is that someone is rung about a new lesson that they've missed.
+pub proof fn no_new_lesson_has_begun(
+  week: Week,
+  promised: [Promise],
+  bookings: List<Booking>,
+  lessons: List<Lesson>,
+) {
+  require rules.are_kept(week, bookings), adds_nothing_to_past(week, promised, bookings)
+  require lessons == bookings.map(each => promises.lesson_of(week, each))
+  claim every lesson in changes.between(promised, lessons).now { lesson.span.start >= week.from }
 }
 
 // Adds whatever still fits around `found`. A new booking can give an earlier request a chain to

@@ -1,6 +1,7 @@
 import random
 import ./drawn
 import ./model
+import ./plan_file
 import ./samples { booking, week_of }
 import ./times { Length }
 
@@ -61,6 +62,26 @@ test "a plan has to book or report each request, and only once" {
   left_out = reported.map(number => LeftOut { request: RequestId(number), reason: :over_cap })
   expect check_requests(week, Plan { bookings, left_out }) == passes
   expect not check_requests(week, Plan { bookings: [], left_out: [] })
+}
+
+test "a lesson in the past has to be a promise, in every part" {
+  people = "instructor Ann; break 1h after 9h; manual Mon 09:00-12:00; learner Bo; cap 1h"
+  week = week_of(people, ["Bo | 1h | manual | Mon 09:00-12:00 | Mill | Park"])
+  bookings = [booking(week, 0, "Ann | Mon 09:00-10:00 | Mill | Park")]
+  text = "Ann, Mon:\n09:00-10:00  Bo  manual  Mill -> Park\nBooked 1 of 1 lesson, 1h of 1h."
+  later = Week { ..week, from: 9 * 60 + 1 }
+  expect check_past(Week { ..week, from: 9 * 60 }, [], bookings)
+  expect check_past(later, plan_file.parse(week, text), bookings)
+  (before, after) = each(
+    ("Ann", "Raj"),
+    ("Mon", "Tue"),
+    ("10:00", "10:01"),
+    ("Bo ", "Cy "),
+    ("manual", "automatic"),
+    ("Mill", "Park"),
+    ("Park", "Mill"),
+  )
+  expect not check_past(later, plan_file.parse(week, text.replace(before, after)), bookings)
 }
 
 // Checks a plan against the model: its bookings, its reasons, and that it covers each request once.
