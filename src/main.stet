@@ -33,19 +33,31 @@ fn report_error(exit_code: u8, message: Str) -> u8 {
   io.report(exit_code, "lessons: {system.unquoted_line(message)}")
 }
 
+fn report_bad_time(text: Str) -> u8 {
+  report_error(2, "--from needs a day and a time such as \"Thu 08:00\", but got \"{text}\"")
+}
+
+// If the value of --from is left without its quotes, half of it is taken for another FILE.
+fn report_usage(error: cli.Error) -> u8 {
+  args = Env.args()
+  for at, arg in args {
+    is_value = at > 0 and args[at - 1] == "--from"
+    time = if is_value { arg[..] } else { arg.strip_prefix("--from=") else continue }
+    if error.reason == :too_many and times.parse_time(time) is none { return report_bad_time(time) }
+  }
+
+  cli.report(error)
+}
+
 fn read_all(file: cli.FileOrDash) -> List<u8> { io.reader_or_stdin(file.path()).read_all() }
 
 fn main() -> u8 {
-  options = cli.read<Options>("lessons") catch e { return cli.report(e) }
+  options = cli.read<Options>("lessons") catch e { return report_usage(e) }
   if options.keep is some(plan) and plan.path() is none and options.file.path() is none {
     return report_error(2, "FILE and PLAN can't both be standard input")
   }
 
-  from = times.parse_time(options.from) else return report_error(
-    2,
-    "--from needs a day and a time such as \"Thu 08:00\", but got \"{options.from}\"",
-  )
-
+  from = times.parse_time(options.from) else return report_bad_time(options.from)
   contents = read_all(options.file) catch e { return report_error(2, "{e}") }
   old_plan = options.keep.map(plan => read_all(plan)) catch e { return report_error(2, "{e}") }
   var week = week_file.parse(contents) catch mistake {

@@ -496,6 +496,15 @@ test "a --from that isn't one day and one time exits with 2" with scenarios {
   })
 }
 
+test "so does one without its quotes, and the message still names --from" with scenarios {
+  stderr = `lessons: --from needs a day and a time such as "Thu 08:00", but got "Thu"` + "\n"
+  command = each("week --from Thu 08:00", "--from Thu 08:00 week", "week --from=Thu 08:00")
+  with_week(two_requests, () => {
+    expect run_command(command) == CommandResult { exit_code: 2, stderr }
+    expect run_command("week week --from 'Thu 08:00'").stderr.contains("too many arguments")
+  })
+}
+
 test "a lesson may start at the --from time, but no earlier" with scenarios {
   lessons = [
     "Bea | 1h | manual | Wed 09:00-13:00 | Mill | Mill",
