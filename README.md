@@ -59,7 +59,7 @@ the old one before it's read.
 Each lesson row in PLAN is a promise, which is kept if the new plan has the same learner, instructor,
 day, hours, car and places. No promise outranks a rule. An instructor's day is always kept if its
 promises that still suit the file break no rule, among themselves or with the rest. (NOTES.md has
-one exception, for a break or a travel time of over 24 hours.) Beyond that, the search aims to keep
+one exception, for a chain that runs from one day to another.) Beyond that, the search aims to keep
 the most promises, then to give learners the most of their promised time, and then to book the most
 time. After a few edits it's several times quicker than a fresh plan, and it takes about as long as
 one if everything has to move.
@@ -68,7 +68,38 @@ You may delete rows from PLAN, or add some under a day's heading, with two or mo
 columns. Sums, gaps, blank lines and the `Not booked` and `Changes` sections are ignored. Any other
 line is a mistake, and so is a PLAN without its `Booked` line. Either file may be `-`, but not both.
 
-**If you delete one of two like requests, either promise may go,** unless you delete its row too.
+**If you delete one of two like requests, either promise may go,** unless you delete its row too,
+or one of the two lessons has begun.
+
+## Midweek
+
+Say what time it is with `--from`, and no new or moved lesson starts before then. It takes one day
+and one time, in quotes, from `"Mon 00:00"` to `"Sun 24:00"`, and works with or without `--keep`.
+Here it's noon on Monday, and Raj, who was free all morning, swaps this afternoon for tomorrow's.
+Without `--from`, Dina would be moved to 09:00 today.
+
+    sed 's/Mon 13:00-17:00/Mon 09:00-12:00, Tue 13:00-17:00/' examples/week.txt > edited.txt
+    ./lessons edited.txt --keep plan.txt --from "Mon 12:00" > new-plan.txt
+
+```text
+...
+Changes
+  Dina: was Mon 13:00-15:00 with Raj Patel, automatic, Library -> College (the instructor isn't available)
+  Dina: now Tue 13:00-15:00 with Raj Patel, automatic, Library -> Library
+  Fay: was Mon 15:15-16:45 with Raj Patel, automatic, College -> Oak Close (the instructor isn't available)
+
+Booked 6 of 10 lessons, 9h30m of 14h.
+Kept 5 of 7 promised lessons.
+```
+
+A lesson in PLAN that starts earlier has begun. It stays as it is and counts as a kept promise, and
+any number of later promises give way to it. Every day is still printed, and the totals and caps
+cover the whole week. A request is reported with `its times have passed` if what's left of them is
+nowhere as long as the lesson, and the reasons after that one speak only of the starts that are left.
+
+**Leave the requests and hours of lessons that have begun in the file.** Even those lessons don't
+outrank a rule. One that the file no longer allows gets a `was` line, as do any that only chained
+through it. They then count as never given, and may be booked again.
 
 ## The file
 
@@ -147,19 +178,21 @@ if:
 - no learner is over their cap;
 - no instructor works longer than allowed without a gap that's long enough to be a break;
 - each request is either booked or reported, exactly once;
+- each lesson that starts before the `--from` time is one of the promises, unchanged;
 - the bookings are listed by instructor and then by time, which the planner is proved to do.
 
 These are **proved** of every plan, and need no check:
 
 - Each reason is true of the finished schedule. For one about the instructor's diary, the chain, the
-  learner or the break, that means that every way to book the lesson is stopped by that rule or by
-  an earlier one (NOTES.md has the order).
-- No lesson that's left out could be added, at any time, with any instructor or between any places,
-  without changing another booking.
+  learner or the break, that means that every way to book the lesson, from the `--from` time on, is
+  stopped by that rule or by an earlier one (NOTES.md has the order).
+- No lesson that's left out could be added, at any time from then on, with any instructor or between
+  any places, without changing another booking.
 
 The comparison behind `Changes` is **proved** to miss nothing: the promises, less those that it calls
 lost, plus the lessons that it calls new, are exactly the lessons that it's given, and none is called
-both. Reading PLAN, and turning that answer into lines and reasons, are only tested.
+both. In a plan that passes the check, none that it calls new starts before the `--from` time.
+Reading PLAN and `--from`, and turning that answer into lines and reasons, are only tested.
 
 It's also **proved** that no week is read in which an instructor's name matches a learner's. Which
 spellings match is only tested.
@@ -177,6 +210,8 @@ text. They don't show that the planner always finishes with a plan. So these are
   list has to be reported, and a full list has to change nothing but spellings.
 - **That a replan keeps each day that breaks no rule.** Random weeks and their plans are edited, and
   replanned with and without a search. A slow model says which promises have to be kept.
+- **That lessons that have begun stay.** The same replans are run from random times. The model says
+  which begun lessons have to be kept, and that no other could be kept along with those that are.
 - **Reading PLAN and printing `Changes`.** In random replans, and in scripted ones of up to 4,100
   requests, PLAN's rows less the `was` lines plus the `now` lines have to be the new plan's rows.
   The order of those lines and their reasons are tested by examples.
@@ -189,4 +224,5 @@ come, first served, matches brute force on 199 of 200 tiny weeks, and gets 94% t
 tightly packed weeks for 3 to 30 instructors.
 
 Nor is a replan guaranteed to be the best. In the tests it's never worse than with `--effort 0`, and
-it matches brute force on all three aims in 300 tiny weeks.
+it matches brute force on all three aims in 300 tiny weeks. From a random time in those weeks, it
+matches on 298.

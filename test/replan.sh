@@ -13,9 +13,10 @@ lessons() {
 
 changes() { sed -n "s/^  \(.*\): $1 \([^(]*[^( ]\).*/\1: \2/p" out; }
 
-# Takes a week, the effort and the most promises that may be lost, and replans the file "plan".
+# Takes a week, the effort, the most promises that may be lost and perhaps a time for --from, and
+# replans the file "plan".
 expect_replan() {
-  "$PROGRAM" "$1" --keep plan --effort "$2" > out
+  "$PROGRAM" "$1" --keep plan --effort "$2" ${4:+--from "$4"} > out
   sed -e '/^Changes$/,/^$/d' -e '/^Kept /d' out > plain
   awk -f "$audit" "$1" plain
   { lessons plan; changes now; } | sort > before
@@ -23,6 +24,19 @@ expect_replan() {
   echo "$1: $(tail -n 1 out)"
   [ "$(changes was | wc -l)" -le "$3" ]
 }
+
+# Prints those of a plan's lessons that start before Wed 12:15.
+past() { lessons "$1" | grep -E ': (Mon|Tue|Wed (0|1[01]|12:0|12:1[0-4]))'; }
+
+# Takes a week and the most promises that may be lost. The past has to stay exactly as it was.
+expect_midweek_replan() {
+  expect_replan "$1" 1 "$2" 'Wed 12:15'
+  past plan > begun
+  past out | cmp - begun
+}
+
+# Prints the week with the first instructor off from Thursday. They have up to 16 lessons to lose.
+absent() { awk '/Mon-Fri/ && !seen++ { sub(/Mon-Fri/, "Mon-Wed") } 1' week; }
 
 # Prints the week without every nth lesson.
 cancel() { awk -v n="$1" '/^lesson/ { skips = ++seen % n == 0 } !skips' week; }
@@ -39,6 +53,9 @@ done
 
 "$PROGRAM" cancelled --keep plan | cmp - out  # The same files give the same plan.
 
+absent > shortened
+expect_midweek_replan shortened 16
+
 # With every instructor replaced, nothing can be kept, and the week is as full as a fresh one.
 sed 's/^instructor /&New /' week > replaced
 expect_replan replaced 10 "$(lessons plan | wc -l)"
@@ -50,3 +67,10 @@ awk -v instructors=100 -v places=40 -v decoys=1200 -v seed=11 -f "$generator" > 
 expect_replan week 0 0
 cancel 500 > cancelled
 expect_replan cancelled 1 32
+absent > shortened
+expect_midweek_replan shortened 16
+
+# Without a PLAN, the past is empty.
+"$PROGRAM" week --effort 1 --from 'Wed 12:15' > out
+awk -f "$audit" week out
+[ -z "$(past out)" ]

@@ -57,6 +57,15 @@ expect_text out '  Ed: was Mon 11:00-12:00 with Ann Price, manual, College -> St
 expect_text out 'Booked 5 of 9 lessons, 8h of 13h.'
 expect_text out 'Kept 5 of 7 promised lessons.'
 
+# And its midweek replan.
+sed 's/Mon 13:00-17:00/Mon 09:00-12:00, Tue 13:00-17:00/' "$example" > edited
+expect_exit 0 "$PROGRAM" edited --keep plan
+expect_text out '  Dina: now Mon 09:00-11:00 with Raj Patel'
+expect_exit 0 "$PROGRAM" edited --keep plan --from 'Mon 12:00'
+expect_text out '  Dina: now Tue 13:00-15:00 with Raj Patel, automatic, Library -> Library'
+expect_text out 'Booked 6 of 10 lessons, 9h30m of 14h.'
+expect_text out 'Kept 5 of 7 promised lessons.'
+
 # A plan that can't be written mustn't look like a success.
 if [ -c /dev/full ]; then
   expect_exit 3 sh -c '"$PROGRAM" "$1" > /dev/full' sh "$example"
