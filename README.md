@@ -166,12 +166,16 @@ doesn't change what's booked.
 
 ## What's proved, and what's tested
 
+The proofs start once the week, PLAN and `--from` have been read, and stop before the plan is turned
+into text. They count only the lessons in the new plan. So a lesson that has begun, but gets a `was`
+line, isn't counted against its learner's cap or its instructor's time.
+
 Every plan, fresh or replanned, is **checked on every run** before it's printed, and if a bug made it
 fail, the program would stop and print no plan. That check is **proved** to pass a plan if, and only
 if:
 
-- each drop-off is that instructor's next pickup, unless that's on a later day, after a break and
-  the travel time;
+- each drop-off is that instructor's next pickup, unless that's on a later day, and the gap is at
+  least as long as a break and at least as long as the travel time;
 - no instructor or learner has two lessons at once, and learners get their travel time;
 - each booking has its request's length, times and places, and an instructor who is working then
   with the right kind of car;
@@ -183,22 +187,21 @@ if:
 
 These are **proved** of every plan, and need no check:
 
-- Each reason is true of the finished schedule. For one about the instructor's diary, the chain, the
-  learner or the break, that means that every way to book the lesson, from the `--from` time on, is
-  stopped by that rule or by an earlier one (NOTES.md has the order).
-- No lesson that's left out could be added, at any time from then on, with any instructor or between
+- Each reason under `Not booked` is true of the finished schedule. For one about the instructor's
+  diary, the chain, the learner or the break, that means that every way to book the lesson, from the
+  `--from` time on, is stopped by that rule or by an earlier one (NOTES.md has the order).
+- No lesson that's left out could be added from the `--from` time on, with any instructor or between
   any places, without changing another booking.
 
-The comparison behind `Changes` is **proved** to miss nothing: the promises, less those that it calls
-lost, plus the lessons that it calls new, are exactly the lessons that it's given, and none is called
-both. In a plan that passes the check, none that it calls new starts before the `--from` time.
-Reading PLAN and `--from`, and turning that answer into lines and reasons, are only tested.
+The comparison behind `Changes` is **proved** to miss nothing: the promises, less the lost ones, plus
+the new lessons, are exactly the new plan's lessons. No lesson is both lost and new, and no new one
+starts before the `--from` time.
 
 It's also **proved** that no week is read in which an instructor's name matches a learner's. Which
 spellings match is only tested.
 
-The other proofs start from the week once it has been read, and stop before the plan is turned into
-text. They don't show that the planner always finishes with a plan. So these are **only tested**:
+No proof shows that the planner always finishes with a plan, or that it keeps any promise, even one
+that has begun. These are **only tested**:
 
 - **That the planner's schedules pass the check, and that a reason names the last rule that the
   lesson got to.** Random weeks are compared with a slow model that tries every starting minute.
@@ -210,11 +213,13 @@ text. They don't show that the planner always finishes with a plan. So these are
   list has to be reported, and a full list has to change nothing but spellings.
 - **That a replan keeps each day that breaks no rule.** Random weeks and their plans are edited, and
   replanned with and without a search. A slow model says which promises have to be kept.
-- **That lessons that have begun stay.** The same replans are run from random times. The model says
-  which begun lessons have to be kept, and that no other could be kept along with those that are.
-- **Reading PLAN and printing `Changes`.** In random replans, and in scripted ones of up to 4,100
-  requests, PLAN's rows less the `was` lines plus the `now` lines have to be the new plan's rows.
-  The order of those lines and their reasons are tested by examples.
+- **That lessons that have begun stay, if the file still allows them.** The same replans are run from
+  random times. The model says which begun lessons have to be kept, and that no other could be kept
+  along with those that are.
+- **Reading PLAN, handing both plans to the comparison, and printing `Changes`.** In random replans,
+  and in scripted ones of up to 4,100 requests, PLAN's rows less the `was` lines plus the `now` lines
+  have to be the new plan's rows. The order of those lines, their reasons and reading `--from` are
+  tested by examples.
 - **Large weeks,** of up to 100 instructors and 4,100 requests. A script holds the printed lessons,
   gaps and totals against the file, and checks that each other request is reported. It doesn't
   judge the reasons.
