@@ -670,3 +670,108 @@ test "a reason speaks only of the starts that are left" with scenarios {
       """,
   )
 }
+
+fn expect_plan_mistake(week: Str, plan: Str, message: Str, options: Str = "") {
+  with_plan(week, plan, () => {
+    expect run_command("week --keep plan.txt {options}")
+      == CommandResult { exit_code: 1, stderr: "lessons: plan.txt: {message}\n" }
+  })
+}
+
+fn cannot_stay(line: Int, reason: Str) -> Text {
+  "line {line}: this lesson has begun, but it can't stay ({reason})"
+}
+
+// Carl's request has been deleted, and one for Ed has been added.
+fn week_without_carl() -> Text {
+  lessons = [
+    "Bea | 1h | manual | Mon 09:00-10:00 | Mill | Park",
+    "Dee | 1h | manual | Mon 11:00-12:00, Mon 12:30-13:30 | Pier, Park | Park",
+    "Ed | 1h | manual | Mon 11:30-12:30 | Park | Park",
+  ]
+  morning(["Bea", "Carl", "Dee", "Ed"], lessons, "Mon 09:00-13:30")
+    .replace("Dee\ncap 2h", "Dee\ncap 1h")
+}
+
+const plan_with_carl = """
+  Ann, Monday: 3h
+    09:00-10:00  Bea   manual  Mill -> Park
+    10:00-11:00  Carl  manual  Park -> Pier
+    11:00-12:00  Dee   manual  Pier -> Park
+
+  Booked 3 of 3 lessons, 3h of 3h.
+
+  """
+
+test "a lesson that has begun and can't stay is a mistake in PLAN" with scenarios {
+  (week, plan) = (week_without_carl(), plan_with_carl)
+  options = "--from '{each("Mon 10:01", "Mon 11:30")}'"
+  expect_plan_mistake(week, plan, cannot_stay(3, "no longer asked for"), options)
+  expect_plan_mistake(
+    week.replace("Mon 09:00-13:30", "Mon 11:30-13:30"),
+    plan,
+    cannot_stay(2, "the instructor isn't available"),
+    options,
+  )
+}
+
+test "so is one that only chained through a row that was deleted" with scenarios {
+  expect_plan_mistake(
+    week_without_carl(),
+    plan_with_carl.replace("  10:00-11:00  Carl  manual  Park -> Pier\n", ""),
+    cannot_stay(3, "no longer fits with the other lessons"),
+    "--from 'Mon 11:30'",
+  )
+}
+
+test "a lesson that starts at the --from time hasn't begun, and so can go" with scenarios {
+  stdout = """
+    Ann, Monday: 3h
+      09:00-10:00  Bea      manual  Mill -> Park
+      10:00-11:30  (break)
+      11:30-12:30  Ed       manual  Park -> Park
+      12:30-13:30  Dee      manual  Park -> Park
+
+    Changes
+      Carl: was Mon 10:00-11:00 with Ann, manual, Park -> Pier (no longer asked for)
+      Dee: was Mon 11:00-12:00 with Ann, manual, Pier -> Park (no longer fits with the other lessons)
+      Dee: now Mon 12:30-13:30 with Ann, manual, Park -> Park
+      Ed: now Mon 11:30-12:30 with Ann, manual, Park -> Park
+
+    Booked 3 of 3 lessons, 3h of 3h.
+    Kept 1 of 3 promised lessons.
+
+    """
+  with_plan(week_without_carl(), plan_with_carl, () => {
+    expect run_command("week --keep plan.txt --from 'Mon 10:00'") == CommandResult { stdout }
+  })
+}
+
+test "the earliest that can't stay is reported, but after PLAN's other mistakes" with scenarios {
+  lessons = ["Tue", "Mon"].map(day => lesson_blocks([
+    "Bea | 1h | manual | {day} 09:00-10:00 | Mill | Park",
+    "Carl | 1h | manual | {day} 10:00-11:00 | Park | Pier",
+    "Dee | 1h | manual | {day} 11:00-12:00 | Pier | Park",
+  ]))
+  hours = "Tue 09:00-12:00\ninstructor Raj\nmanual Mon 09:00-12:00"
+  week = morning(["Bea", "Carl", "Dee"], [], hours).replace("4h", "2h") + lessons.join("")
+  plan = """
+    Ann, Tuesday: 3h
+      09:00-10:00  Bea   manual  Mill -> Park
+      11:00-12:00  Dee   manual  Pier -> Park
+
+    Raj, Monday: 3h
+      09:00-10:00  Bea   manual  Mill -> Park
+      10:00-11:00  Carl  manual  Park -> Pier
+      11:00-12:00  Dee   manual  Pier -> Park
+
+    """
+  (totals, message) = each(
+    (
+      "\nBooked 6 of 6 lessons, 6h of 6h.\n",
+      cannot_stay(8, "no longer fits with the other lessons"),
+    ),
+    ("\n", "line 9: this plan has no \"Booked\" line"),
+  )
+  expect_plan_mistake(week, plan + totals, message, "--from 'Wed 08:00'")
+}
