@@ -3,6 +3,7 @@ import server/scenarios { CommandResult, run_command, start_command }
 import ./drawn
 import ./edited { Replan }
 import ./printed
+import ./replan_model
 import ./samples { lesson_blocks }
 import ./week { Week }
 import ./written
@@ -325,9 +326,12 @@ test "so does one from a given time, and no change is into the past" (seed: u32)
   set_time_limit(120s)
   whole = if seed % 3 == 0 { edited.tiny(seed, 12) } else { edited.ordinary(seed) }
   replan = whole.under_way(seed)
-  day = min(replan.week.from / (24 * 60), 6)
-  time = "{written.day_names[day]} {written.clock(replan.week.from - day * 24 * 60)}"
-  expect_sound_replan(replan, seed, "--from '{time}'")
+  expect_sound_replan(replan, seed, from_option(replan.week))
+}
+
+fn from_option(week: Week) -> Text {
+  day = min(week.from / (24 * 60), 6)
+  "--from '{written.day_names[day]} {written.clock(week.from - day * 24 * 60)}'"
 }
 
 const chain_of_three = """
@@ -774,4 +778,24 @@ test "the earliest that can't stay is reported, but after PLAN's other mistakes"
     ("\n", "line 9: this plan has no \"Booked\" line"),
   )
   expect_plan_mistake(week, plan + totals, message, "--from 'Wed 08:00'")
+}
+
+test "whatever is edited, the past stays, or the first lesson that can't is reported" (seed: u32)
+    with scenarios {
+  set_time_limit(120s)
+  whole = if seed % 3 == 0 { edited.tiny(seed, 12) } else { edited.ordinary(seed) }
+  file = written.file(drawn.under_way(whole.week, seed), seed)
+  options = "--effort 0 {from_option(file.meaning)}"
+  if replan_model.cannot_stay(file.meaning, whole.promised).first() is some((at, reason)) {
+    // Each row of this plan has a heading of its own.
+    expect_plan_mistake(file.text, whole.plan_text, cannot_stay(2 * at + 2, reason), options)
+    return
+  }
+
+  with_plan(file.text, whole.plan_text, () => {
+    run = run_command("week --keep plan.txt {options}")
+    expect printed.past_in(file.meaning, run.stdout)
+      == printed.past_in(file.meaning, whole.plan_text)
+    expect run.exit_code == 0
+  })
 }

@@ -35,6 +35,14 @@ pub spec fn adds_nothing_to_past(week: Week, promised: [Promise], bookings: [Boo
   }
 }
 
+// Every promise that starts before the week's `from` time is in the plan, unchanged.
+pub spec fn takes_nothing_from_past(week: Week, promised: [Promise], bookings: [Booking]) -> Bool {
+  every promise in promised {
+    promise.lesson.span.start >= week.from
+      or any booking in bookings { keeps(week, booking, promise) }
+  }
+}
+
 pub spec fn keeps(week: Week, booking: Booking, promise: Promise) -> Bool {
   request = week.requests.get(Int(booking.request)) else return false
   lesson = promise.lesson
@@ -72,6 +80,7 @@ pub fn replan(week: Week, promised: [Promise], tries: Int) -> Plan {
   claim has_true_reasons(week, result)
   claim every each in result.left_out { reasons.has_no_room(week, result.bookings, each.request) }
   claim adds_nothing_to_past(week, promised, result.bookings)
+  claim takes_nothing_from_past(week, promised, result.bookings)
 
   if promised.is_empty() { return plan(week, tries) }
   checked(week, promised, fill(week, keeping.best_bookings(week, promised, tries)))
@@ -129,6 +138,22 @@ pub proof fn no_new_lesson_has_begun(
   require rules.are_kept(week, bookings), adds_nothing_to_past(week, promised, bookings)
   require lessons == bookings.map(each => promises.lesson_of(week, each))
   claim every lesson in changes.between(promised, lessons).now { lesson.span.start >= week.from }
+}
+
+// The harm in forgetting a lesson is that its instructor or its learner is booked during it.
+pub proof fn nobody_is_booked_during_a_begun_lesson(
+  week: Week,
+  promised: [Promise],
+  bookings: [Booking],
+  begun: Promise,
+  booking: Booking,
+) {
+  require rules.are_kept(week, bookings), takes_nothing_from_past(week, promised, bookings)
+  require promised.has(begun), begun.lesson.span.start < week.from, bookings.has(booking)
+  require begun.lesson.instructor == booking.instructor or begun.lesson.learner == booking.learner
+  claim keeps(week, booking, begun)
+    or booking.span.end <= begun.lesson.span.start
+    or begun.lesson.span.end <= booking.span.start
 }
 
 // Adds whatever still fits around `found`. A new booking can give an earlier request a chain to

@@ -199,6 +199,13 @@ pub fn expect_sound_replan(week: Week, old_plan: Str, text: Str) {
   expect kept_line == "{lessons.size} of {promised} promised {noun}.\n"
 }
 
+// Those of a plan's lessons that start before the week's `from` time.
+pub fn past_in(week: Week, plan: Str) -> List<Text> {
+  lessons_in(plan).sorted().filter(lesson => {
+    start_of(lesson.cut_text(": ").1 else panic("a lesson")) < week.from
+  })
+}
+
 // `lesson` begins as in "mon 09:00-10:00".
 fn start_of(lesson: Str) -> Int {
   day = day_names.find_where(name => name[..3].equals_no_case_ascii(lesson[..3]))

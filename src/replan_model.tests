@@ -1,7 +1,8 @@
 // A slow, plain model of the rules for promises, written apart from the program's.
 import ./model
 import ./promises { Lesson, Promise }
-import ./week { Booking, LearnerId, RequestId, Week }
+import ./times { Span }
+import ./week { Booking, BreakRule, Instructor, InstructorId, LearnerId, RequestId, Shift, Week }
 
 pub fn is_booked_as(week: Week, lesson: Lesson, booking: Booking) -> Bool {
   lesson.learner == booking.learner
@@ -50,6 +51,45 @@ pub fn guaranteed(week: Week, promised: [Promise]) -> List<Lesson> {
 
 pub fn begun(week: Week, promised: [Promise]) -> List<Promise> {
   promised.filter(each => each.lesson.span.start < week.from)
+}
+
+// The promises that have begun and can't stay along with those before them that can, in the order
+// that they're taken. Each is given by its position, with the words of a `was` line.
+pub fn cannot_stay(week: Week, promised: [Promise]) -> List<(Int, Text)> {
+  var stayed = List<Booking>(), found = List<(Int, Text)>()
+  for start in Set.of(begun(week, promised).map(each => each.lesson.span.start)).keys().sorted() {
+    for at, promise in promised {
+      lesson = promise.lesson
+      if lesson.span.start != start { continue }
+      own = ways(week, lesson)
+      if not has_a_request(week, stayed, lesson) {
+        found.push((at, "no longer asked for"))
+      } else if own.is_empty() {
+        found.push((at, "the instructor isn't available"))
+      } else if model.objection(week, stayed, own[0]) is not none {
+        found.push((at, "no longer fits with the other lessons"))
+      } else {
+        stayed.push(own[0])
+      }
+    }
+  }
+
+  found
+}
+
+// Whether a request is left for this promise, if these bookings may swap theirs.
+fn has_a_request(week: Week, bookings: [Booking], lesson: Lesson) -> Bool {
+  all_week = List.filled_by(7, day => Span { start: day * 24 * 60, end: (day + 1) * 24 * 60 })
+  shifts = all_week.map(span => Shift { span, car: lesson.car })
+  anyone = Instructor { name: "Anyone", shifts, breaks: BreakRule { length: 1, after: 24 * 60 } }
+  own = ways(
+    Week { ..week, instructors: [anyone] },
+    Lesson { ..lesson, instructor: InstructorId(0) },
+  )
+  wanting = bookings
+    .filter(each => lesson.learner == each.learner)
+    .map(each => ways(week, promises.lesson_of(week, each)))
+  most_served(wanting + [own]) > wanting.size
 }
 
 // Whether the day of this guaranteed lesson is still to come, and doesn't chain with the last
