@@ -1,11 +1,7 @@
 # Notes
 
 ## Open questions about the spec
-- What should become of a lesson that began before `--from`, if the edited file no longer allows it?
-  Its request or its instructor's hours may be gone, or it may break a rule with others that have
-  begun. It's meant to stay, but rule 10 says that no promise outranks a rule. For now rule 10 wins.
-  The lesson gets a `was` line, as do any that only chained through it. It then counts as never
-  given, so it uses no cap and no instructor's time, and its request may be booked again.
+None.
 
 ## Rules that must always hold
 1. Where one learner gets out is where that instructor's next learner gets in, unless a night comes
@@ -32,9 +28,9 @@
 12. No lesson changes without the manager being told: PLAN's lessons, less the `was` lines, plus the
     `now` lines, are exactly the new plan's.
 13. Every printed lesson that starts before the `--from` time is one of PLAN's, unchanged.
-14. A lesson in PLAN that starts before that time has begun. It's kept, however many later promises
-    have to give way, unless it no longer suits the file, or breaks a rule alone or with others that
-    have begun and are kept.
+14. A lesson in PLAN that starts before that time has begun. Whenever a plan is printed, every such
+    lesson is in it, unchanged, however many later promises have to give way. If they can't all stay
+    within these rules, that's a mistake in PLAN.
 
 ## Other rules that a user would notice
 - Hours and times lie within one day, from 00:00 to 24:00, so no lesson runs over midnight. Those
@@ -73,5 +69,5 @@
   and a heading's may be left out, but other words in its place are a mistake.
 - A missing `Booked` line is reported at PLAN's last line.
 - A `was` line spells the names as PLAN does, and the day, hours and car as the program does.
-- Where lessons that have begun can't all stay, the search aims to keep the most of them before it
-  counts later promises.
+- A begun lesson that can't stay is `no longer asked for` if no request is left for it, however the
+  earlier ones share theirs out. That reason comes first, and then the instructor's hours.

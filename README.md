@@ -69,7 +69,7 @@ columns. Sums, gaps, blank lines and the `Not booked` and `Changes` sections are
 line is a mistake, and so is a PLAN without its `Booked` line. Either file may be `-`, but not both.
 
 **If you delete one of two like requests, either promise may go,** unless you delete its row too,
-or one of the two lessons has begun.
+or just one of the two lessons has begun.
 
 ## Midweek
 
@@ -92,14 +92,26 @@ Booked 6 of 10 lessons, 9h30m of 14h.
 Kept 5 of 7 promised lessons.
 ```
 
-A lesson in PLAN that starts earlier has begun. It stays as it is and counts as a kept promise, and
-any number of later promises give way to it. Every day is still printed, and the totals and caps
-cover the whole week. A request is reported with `its times have passed` if what's left of them is
-nowhere as long as the lesson, and the reasons after that one speak only of the starts that are left.
+A lesson in PLAN that starts earlier has begun, but one that starts at that very time hasn't. A begun
+lesson stays as it is and counts as a kept promise, and any number of later promises give way to it.
+Every day is still printed, and the totals and caps cover the whole week. A request is reported with
+`its times have passed` if what's left of them is nowhere as long as the lesson, and the reasons
+after that one speak only of the starts that are left.
 
-**Leave the requests and hours of lessons that have begun in the file.** Even those lessons don't
-outrank a rule. One that the file no longer allows gets a `was` line, as do any that only chained
-through it. They then count as never given, and may be booked again.
+**The file has to go on allowing the lessons that have begun.** Its rules cover the whole week, so
+leave their requests, hours and rows in place. You can't tighten a cap, a break rule or the travel
+time midweek beyond what those lessons meet. If they can't all stay, that's a mistake in PLAN, and no
+plan is printed:
+
+    lessons: plan.txt: line 3: this lesson has begun, but it can't stay (no longer asked for)
+
+They're taken by start time, with ties in PLAN's order, and the line is that of the first that can't
+stay along with those before it. PLAN's other mistakes are reported first.
+
+- **For a no-show,** leave both the row and the request, since the day's chain runs through that
+  lesson. To offer another, add a request, and raise the learner's cap if it needs the room.
+- **For an instructor who's off midweek,** keep their block and the hours that they've worked, to the
+  end of any lesson that's in progress. Cut only the hours to come, as from `Mon-Fri` to `Mon-Wed`.
 
 ## The file
 
@@ -167,8 +179,7 @@ doesn't change what's booked.
 ## What's proved, and what's tested
 
 The proofs start once the week, PLAN and `--from` have been read, and stop before the plan is turned
-into text. They count only the lessons in the new plan. So a lesson that has begun, but gets a `was`
-line, isn't counted against its learner's cap or its instructor's time.
+into text. A lesson that was given, but whose row was deleted from PLAN, isn't known to them.
 
 Every plan, fresh or replanned, is **checked on every run** before it's printed, and if a bug made it
 fail, the program would stop and print no plan. That check is **proved** to pass a plan if, and only
@@ -183,6 +194,7 @@ if:
 - no instructor works longer than allowed without a gap that's long enough to be a break;
 - each request is either booked or reported, exactly once;
 - each lesson that starts before the `--from` time is one of the promises, unchanged;
+- each promise that starts before that time is in the plan, unchanged;
 - the bookings are listed by instructor and then by time, which the planner is proved to do.
 
 These are **proved** of every plan, and need no check:
@@ -200,8 +212,8 @@ starts before the `--from` time.
 It's also **proved** that no week is read in which an instructor's name matches a learner's. Which
 spellings match is only tested.
 
-No proof shows that the planner always finishes with a plan, or that it keeps any promise, even one
-that has begun. These are **only tested**:
+No proof shows that the planner always finishes with a plan, or that it keeps any promise that
+hasn't begun. These are **only tested**:
 
 - **That the planner's schedules pass the check, and that a reason names the last rule that the
   lesson got to.** Random weeks are compared with a slow model that tries every starting minute.
@@ -213,9 +225,8 @@ that has begun. These are **only tested**:
   list has to be reported, and a full list has to change nothing but spellings.
 - **That a replan keeps each day that breaks no rule.** Random weeks and their plans are edited, and
   replanned with and without a search. A slow model says which promises have to be kept.
-- **That lessons that have begun stay, if the file still allows them.** The same replans are run from
-  random times. The model says which begun lessons have to be kept, and that no other could be kept
-  along with those that are.
+- **That PLAN is refused only if its begun lessons can't all stay.** The same replans are run from
+  random times. The model says whether they can, and if not, which line is reported and why.
 - **Reading PLAN, handing both plans to the comparison, and printing `Changes`.** In random replans,
   and in scripted ones of up to 4,100 requests, PLAN's rows less the `was` lines plus the `now` lines
   have to be the new plan's rows. The order of those lines, their reasons and reading `--from` are
@@ -229,5 +240,4 @@ come, first served, matches brute force on 199 of 200 tiny weeks, and gets 94% t
 tightly packed weeks for 3 to 30 instructors.
 
 Nor is a replan guaranteed to be the best. In the tests it's never worse than with `--effort 0`, and
-it matches brute force on all three aims in 300 tiny weeks. From a random time in those weeks, it
-matches on 298.
+it matches brute force on all three aims in 300 tiny weeks, with and without a `--from` time.

@@ -4,9 +4,11 @@ import ./drawn
 import ./plan_file
 import ./planner
 import ./promises { Promise, Spelling }
+import ./replan_model
 import ./times { Span }
 import ./week { Booking, InstructorId, PlaceId, RequestId, Week }
 
+// In `plan_text`, each row has a heading of its own.
 pub data Replan { week: Week, promised: List<Promise>, plan_text: Text }
 
 pub fn tiny(seed: Int, request_count: Size) -> Replan {
@@ -15,8 +17,16 @@ pub fn tiny(seed: Int, request_count: Size) -> Replan {
 
 pub fn ordinary(seed: Int) -> Replan { of(drawn.ordinary_week(seed, 30), seed) }
 
+// The rows that have begun and can't stay are deleted, since the program would refuse them.
 pub fn Replan.under_way(self, seed: Int) -> Replan {
-  Replan { ..self, week: drawn.under_way(@week, seed) }
+  week = drawn.under_way(@week, seed)
+  deleted = replan_model.cannot_stay(week, @promised).map(each => each.0)
+  var plan_text = ""
+  for at, line in @plan_text.lines() {
+    if not deleted.has(at / 2) { plan_text.add("{line}\n") }
+  }
+
+  with_plan(week, plan_text)
 }
 
 pub fn of(original: Week, seed: Int) -> Replan {
@@ -36,7 +46,10 @@ pub fn of(original: Week, seed: Int) -> Replan {
   }
 
   for _ in 0..rng.below(4) { edit_week(edit week, edit rng) }
-  plan_text = rows.join("") + "Booked 0 of 0 lessons, 0m of 0m.\n"
+  with_plan(week, rows.join("") + "Booked 0 of 0 lessons, 0m of 0m.\n")
+}
+
+fn with_plan(week: Week, plan_text: Str) -> Replan {
   promised = plan_file.parse(week, plan_text) catch _ { panic("the plan can be read") }
   Replan { week, promised, plan_text }
 }

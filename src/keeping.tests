@@ -1,3 +1,4 @@
+import ./blocks { Mistake }
 import ./edited { Replan }
 import ./model
 import ./plan_file
@@ -26,12 +27,7 @@ fn expect_sound(replan: Replan, tries: Int) {
   begun = replan_model.begun(week, replan.promised)
   past = planned.bookings.filter(booking => booking.span.start < week.from)
   expect past.all(booking => begun.any(each => is_booked_as(week, each.lesson, booking)))
-  for lesson in replan_model.guaranteed(week, begun) {
-    expect past.any(booking => is_booked_as(week, lesson, booking))
-  }
-
-  // No lesson that has begun is lost for the sake of a later one.
-  expect not begun.any(each => replan_model.could_join(week, past, each.lesson))
+  expect begun.all(each => past.any(booking => is_booked_as(week, each.lesson, booking)))
 }
 
 test "a replan keeps the rules, and every day that breaks none" (seed: u32) {
@@ -212,7 +208,7 @@ test "under a lower cap, the lesson that's been had stays, though the other is l
   ]
 }
 
-test "a lesson that has begun is lost if the file no longer allows it" {
+test "a lesson that has begun is refused if the file no longer allows it" {
   people = "school; break 30m after 4h; instructor Ann; manual Mon 09:00-17:00; learner Bo; cap 9h"
   (before, after, reason) = each(
     ("Mon 09:00", "Mon 09:01", "the instructor isn't available"),
@@ -222,11 +218,13 @@ test "a lesson that has begun is lost if the file no longer allows it" {
   week =
     week_of(people.replace(before, after), ["Bo | 1h | manual | Mon 09:00-10:00 | Mill | Mill"])
   rows = "Ann, Mon:; 09:00-10:00  Bo  manual  Mill -> Mill"
-  expect replanned(as_of(week, 1, 0), rows, each(0, 2000))
-    == ["Bo: was Mon 09:00-10:00 with Ann, manual, Mill -> Mill ({reason})"]
+  expect replanned(as_of(week, 1, 0), rows, each(0, 2000)) fails Mistake {
+    line: 2,
+    message: "this lesson has begun, but it can't stay ({reason})",
+  }
 }
 
-test "if that breaks a chain, the most begun lessons are kept, and then the most promises" {
+test "if that breaks a chain, it's the one that's reported, and not those after it" {
   week = week_of(ann + learners, [
     "Bo | 1h | manual | Mon 09:00-10:00 | Mill | Mill",
     "Bo | 1h | manual | Mon 10:00-11:00 | Mill | Park",
@@ -234,22 +232,14 @@ test "if that breaks a chain, the most begun lessons are kept, and then the most
     "Ed | 1h | manual | Mon 14:00-15:00 | Pier | Pier",
     "Ed | 1h | manual | Mon 15:00-16:00 | Pier | Pier",
   ])
-  (first, lost) = each(("", "Bo Cy"), ("09:00-10:00  Bo  manual  Mill -> Mill", "Cy Di Ed Ed"))
+  first = each("", "09:00-10:00  Bo  manual  Mill -> Mill")
   rows = "Ann, Mon:; {first}; 10:00-11:00  Bo  manual  Mill -> Park;"
     + "11:00-12:00  Cy  manual  Park -> Pier; 12:00-13:00  Di  manual  Pier -> Pier;"
     + "14:00-15:00  Ed  manual  Pier -> Pier; 15:00-16:00  Ed  manual  Pier -> Pier"
-  lines = replanned(as_of(week, 0, 14), rows, each(0, 20_000))
-  expect lines.map(line => line[..2]).join(" ") == lost
+  expect replanned(as_of(week, 0, 14), rows, each(0, 20_000)) fails Mistake { line: 4, .. }
 }
 
-test "a begun lesson comes back if the one that kept it out is lost too" {
-  seed = each(396, 6160, 8481)
-  expect_sound(edited.ordinary(seed).under_way(seed), each(0, 500))
-}
-
-// The search doesn't promise the best schedule, so these weeks are fixed, and its misses are named.
-// In both, PLAN has one instructor begin two lessons that overlap. The other of the two does better
-// in the end, but loses a promise on the way, and the search never takes such a step.
+// The search doesn't promise the best schedule, so these weeks are fixed.
 test "tiny replans that are under way meet the aims as well as trying every schedule does" {
   set_time_limit(120s)
   var missed = List<Int>()
@@ -259,5 +249,5 @@ test "tiny replans that are under way meet the aims as well as trying every sche
     if aims_met(replan, 20_000) != best { missed.push(seed) }
   }
 
-  expect missed == [161, 228]
+  expect missed == []
 }

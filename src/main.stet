@@ -65,13 +65,15 @@ fn main() -> u8 {
   }
 
   week.from = from
-  promised = old_plan.map(text => plan_file.parse(week, text)) catch mistake {
+  tries = tries_for(options.effort, week.requests.size)
+  printed = {
+    promised = old_plan.map(text => plan_file.parse(week, text))
+    report.text(week, planner.replan(week, promised else [], tries), promised)
+  } catch mistake {
     name = options.keep?.text() else panic("there's a PLAN")
     return report_error(1, "{name}: line {mistake.line}: {mistake.message}")
   }
 
-  tries = tries_for(options.effort, week.requests.size)
-  printed = report.text(week, planner.replan(week, promised else [], tries), promised)
   io.with_stdout(add => add(printed)) catch e {
     return report_error(3, "the output is incomplete: {e.text()}")
   }

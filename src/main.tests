@@ -787,7 +787,6 @@ test "whatever is edited, the past stays, or the first lesson that can't is repo
   file = written.file(drawn.under_way(whole.week, seed), seed)
   options = "--effort 0 {from_option(file.meaning)}"
   if replan_model.cannot_stay(file.meaning, whole.promised).first() is some((at, reason)) {
-    // Each row of this plan has a heading of its own.
     expect_plan_mistake(file.text, whole.plan_text, cannot_stay(2 * at + 2, reason), options)
     return
   }

@@ -23,7 +23,7 @@ pub fn Pinned.new(file: Week, promised: [Promise]) -> Pinned {
   for promise in promised {
     lesson = promise.lesson
     promised_minutes[lesson.learner else continue] += lesson.span.minutes()
-    pin = as_booking(lesson, RequestId(week.requests.size)) else continue
+    pin = lesson.as_booking(RequestId(week.requests.size)) else continue
     allowing = lesson.requests_allowing(file)
     if allowing.is_empty() or not lesson.has_instructor(file) { continue }
 
@@ -42,17 +42,6 @@ pub fn Pinned.new(file: Week, promised: [Promise]) -> Pinned {
   begun = pins.filter(pin => week.has_begun(pin))
   firm = firm_pins(week, pins, choices).union(firm_pins(week, begun, choices))
   Pinned { week, first_pin: file.requests.size, pins, choices, promised_minutes, firm }
-}
-
-fn as_booking(lesson: Lesson, request: RequestId) -> Booking? {
-  Booking {
-    request,
-    learner: try lesson.learner,
-    instructor: try lesson.instructor,
-    span: lesson.span,
-    pickup: try lesson.pickup,
-    dropoff: try lesson.dropoff,
-  }
 }
 
 pub fn Pinned.is_pin(self, id: RequestId) -> Bool { Int(id) >= @first_pin }

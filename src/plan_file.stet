@@ -25,7 +25,7 @@ pub fn parse(week: Week, contents: [u8]) -> List<Promise> {
     if text.is_empty() or is_gap(text) { continue }
     if section is :ignored and not indented.starts_with(text) { continue }
 
-    if section is :day(heading) and read_row(week, known, heading, text) is some(promise) {
+    if section is :day(heading) and read_row(week, known, heading, line, text) is some(promise) {
       promised.push(promise)
     } else if read_heading(text) is some(heading) {
       section = :day(heading)
@@ -83,7 +83,7 @@ fn is_kept_line(text: Str) -> Bool {
   is_sum(kept) and is_sum(total)
 }
 
-fn read_row(week: Week, known: Known, heading: Heading, text: Str) -> Promise? {
+fn read_row(week: Week, known: Known, heading: Heading, line: Int, text: Str) -> Promise? {
   cells = text.split_text("  ").map(cell => unicode.trim(cell)).filter(cell => not cell.is_empty())
   if cells.size < 3 { return none }
   span = (try times.parse_hours(cells[0])).days_later(heading.day)
@@ -107,7 +107,7 @@ fn read_row(week: Week, known: Known, heading: Heading, text: Str) -> Promise? {
     }
 
     if known.places.is_name(spelling.pickup) and known.places.is_name(spelling.dropoff) {
-      readings.push(Promise { lesson: known.lesson(spelling, span, car), spelling })
+      readings.push(Promise { line, lesson: known.lesson(spelling, span, car), spelling })
     }
   }
 

@@ -2,6 +2,7 @@
 import ./changes
 import ./diaries { Diaries }
 import ./keeping
+import ./past
 import ./promises { Lesson, Promise }
 import ./reasons { Reason }
 import ./rules
@@ -73,16 +74,23 @@ pub fn plan(week: Week, tries: Int) -> Plan {
 }
 
 // Plans the week again, and changes as little as it can of what was promised. With no promises,
-// that's a fresh plan.
+// that's a fresh plan. Fails with a `blocks.Mistake` if the lessons that have begun can't all stay.
 pub fn replan(week: Week, promised: [Promise], tries: Int) -> Plan {
-  claim rules.are_kept(week, result.bookings) and rules.are_in_order(result.bookings)
-  claim accounts_for_each_request(week, result)
-  claim has_true_reasons(week, result)
-  claim every each in result.left_out { reasons.has_no_room(week, result.bookings, each.request) }
-  claim adds_nothing_to_past(week, promised, result.bookings)
-  claim takes_nothing_from_past(week, promised, result.bookings)
+  claim if succeeds {
+    rules.are_kept(week, result.bookings) and rules.are_in_order(result.bookings)
+  }
+
+  claim if succeeds { accounts_for_each_request(week, result) }
+  claim if succeeds { has_true_reasons(week, result) }
+  claim if succeeds {
+    every each in result.left_out { reasons.has_no_room(week, result.bookings, each.request) }
+  }
+
+  claim if succeeds { adds_nothing_to_past(week, promised, result.bookings) }
+  claim if succeeds { takes_nothing_from_past(week, promised, result.bookings) }
 
   if promised.is_empty() { return plan(week, tries) }
+  past.check(week, promised)
   checked(week, promised, fill(week, keeping.best_bookings(week, promised, tries)))
 }
 
@@ -93,10 +101,12 @@ fn checked(week: Week, promised: [Promise], take planned: Plan) -> Plan {
   claim has_true_reasons(week, result)
   claim every each in result.left_out { reasons.has_no_room(week, result.bookings, each.request) }
   claim adds_nothing_to_past(week, promised, result.bookings)
+  claim takes_nothing_from_past(week, promised, result.bookings)
 
   if not rules.check(week, planned.bookings) { panic("the planned schedule breaks a rule") }
   if not check_requests(week, planned) { panic("the plan loses or repeats a request") }
   if not check_past(week, promised, planned.bookings) { panic("the plan changes the past") }
+  if not check_begun(week, promised, planned.bookings) { panic("the plan loses a begun lesson") }
   prove every each in planned.left_out {
     reasons.has_no_room(week, planned.bookings, each.request)
   } by {
@@ -123,6 +133,18 @@ fn check_past(week: Week, promised: [Promise], bookings: [Booking]) -> Bool {
     if not week.has_begun(booking) { continue }
     lesson = promises.lesson_of(week, booking)
     if not promised.any(promise => promise.lesson == lesson) { return false }
+  }
+
+  true
+}
+
+fn check_begun(week: Week, promised: [Promise], bookings: [Booking]) -> Bool {
+  proved require rules.are_kept(week, bookings)
+  claim result == takes_nothing_from_past(week, promised, bookings)
+
+  for promise in promised {
+    if promise.lesson.span.start >= week.from { continue }
+    if not bookings.any(each => promises.lesson_of(week, each) == promise.lesson) { return false }
   }
 
   true

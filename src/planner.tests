@@ -64,7 +64,7 @@ test "a plan has to book or report each request, and only once" {
   expect not check_requests(week, Plan { bookings: [], left_out: [] })
 }
 
-test "a lesson in the past has to be a promise, in every part" {
+test "the past has to be the promises that have begun, in every part" {
   people = "instructor Ann; break 1h after 9h; manual Mon 09:00-12:00; learner Bo; cap 1h"
   week = week_of(people, ["Bo | 1h | manual | Mon 09:00-12:00 | Mill | Park"])
   bookings = [booking(week, 0, "Ann | Mon 09:00-10:00 | Mill | Park")]
@@ -72,6 +72,8 @@ test "a lesson in the past has to be a promise, in every part" {
   later = Week { ..week, from: 9 * 60 + 1 }
   expect check_past(Week { ..week, from: 9 * 60 }, [], bookings)
   expect check_past(later, plan_file.parse(week, text), bookings)
+  expect check_begun(Week { ..week, from: 9 * 60 }, plan_file.parse(week, text), [])
+  expect check_begun(later, plan_file.parse(week, text), bookings)
   (before, after) = each(
     ("Ann", "Raj"),
     ("Mon", "Tue"),
@@ -81,7 +83,9 @@ test "a lesson in the past has to be a promise, in every part" {
     ("Mill", "Park"),
     ("Park", "Mill"),
   )
-  expect not check_past(later, plan_file.parse(week, text.replace(before, after)), bookings)
+  other = plan_file.parse(week, text.replace(before, after))
+  expect not check_past(later, other, bookings)
+  expect not check_begun(Week { ..week, from: 2 * 24 * 60 }, other, bookings)
 }
 
 // Checks a plan against the model: its bookings, its reasons, and that it covers each request once.

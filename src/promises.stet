@@ -15,7 +15,8 @@ pub data Lesson {
 
 pub data Spelling { learner: Text, instructor: Text, pickup: Text, dropoff: Text }
 
-pub data Promise { lesson: Lesson, spelling: Spelling }
+// `line` is where its row is in PLAN.
+pub data Promise { line: Int, lesson: Lesson, spelling: Spelling }
 
 pub fn lesson_of(week: Week, booking: Booking) -> Lesson {
   Lesson {
@@ -25,6 +26,17 @@ pub fn lesson_of(week: Week, booking: Booking) -> Lesson {
     car: week.requests[booking.request].car,
     pickup: booking.pickup,
     dropoff: booking.dropoff,
+  }
+}
+
+pub fn Lesson.as_booking(self, request: RequestId) -> Booking? {
+  Booking {
+    request,
+    learner: try @learner,
+    instructor: try @instructor,
+    span: @span,
+    pickup: try @pickup,
+    dropoff: try @dropoff,
   }
 }
 

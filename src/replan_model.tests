@@ -111,16 +111,6 @@ pub fn is_cut_off(week: Week, promised: [Promise], bookings: [Booking], lesson: 
     )
 }
 
-// Whether this promise could be kept along with these bookings, which may swap requests for it.
-pub fn could_join(week: Week, bookings: [Booking], lesson: Lesson) -> Bool {
-  own = ways(week, lesson)
-  wanting = bookings
-    .filter(each => lesson.learner == each.learner)
-    .map(each => ways(week, promises.lesson_of(week, each)))
-  own.any(way => model.objection(week, bookings, way) is none)
-    and most_served(wanting + [own]) > wanting.size
-}
-
 fn breaks_a_rule(week: Week, all: [List<Booking>], at: Int) -> Bool {
   own = all[at][0]
   rivals = (all[..at] + all[at + 1..]).filter(each => each[0].learner == own.learner)
@@ -187,7 +177,7 @@ pub fn best_aims(week: Week, promised: [Promise]) -> (Int, Int, Int, Int) {
       each.span.start >= week.from or promised.any(one => is_booked_as(week, one.lesson, each))
     })
     .sorted_by(each => each.span.start)
-  needed = guaranteed(week, promised) + guaranteed(week, begun(week, promised))
+  needed = guaranteed(week, promised) + begun(week, promised).map(each => each.lesson)
   best_after(week, promised, needed, [], everything)
 }
 

@@ -70,6 +70,14 @@ expect_replan cancelled 1 32
 absent > shortened
 expect_midweek_replan shortened 16
 
+# At the end of the week every lesson has begun, so they all stay, and none can be cancelled.
+expect_replan week 0 0 'Sun 24:00'
+code=0
+"$PROGRAM" cancelled --keep plan --from 'Sun 24:00' > out 2> err || code=$?
+[ "$code" = 1 ]
+[ ! -s out ]
+grep -q "^lessons: plan: line [0-9]*: this lesson has begun, .* (no longer asked for)$" err
+
 # Without a PLAN, the past is empty.
 "$PROGRAM" week --effort 1 --from 'Wed 12:15' > out
 awk -f "$audit" week out
