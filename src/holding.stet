@@ -9,7 +9,7 @@ import ./week { Booking, LearnerId, RequestId }
 // any lessons that bridge the broken links between them.
 pub fn first_schedule(pinned: Pinned) -> List<Booking> {
   var held = Held(pinned)
-  held.add_unchained(pinned.pins)
+  held.add_unchained_pins()
   for diary in copy held.diaries.by_instructor.items {
     for at in 1..diary.size {
       if not can_link(pinned.week, diary[at - 1], diary[at]) {
@@ -23,20 +23,9 @@ pub fn first_schedule(pinned: Pinned) -> List<Booking> {
 
 // Adds whatever still fits: first pins, then lessons for displaced learners, and then any others.
 pub fn topped_up(pinned: Pinned, bookings: [Booking]) -> List<Booking> {
-  var held = Held.of(pinned, with_begun_pins(pinned, bookings))
-  while held.add_pins(pinned.pins) or held.add_requests(:displaced) or held.add_requests(:anyone) {}
+  var held = Held.of(pinned, bookings)
+  while held.add_pins() or held.add_requests(:displaced) or held.add_requests(:anyone) {}
   held.diaries.bookings()
-}
-
-// Brings back each pin that has begun, and that only later lessons keep out. Those then give way.
-fn with_begun_pins(pinned: Pinned, bookings: [Booking]) -> List<Booking> {
-  week = pinned.week
-  begun = pinned.pins.filter(pin => week.has_begun(pin))
-  var held = Held.of(pinned, bookings.filter(each => week.has_begun(each)))
-  if not held.add_pins(begun) { return bookings }
-  while held.add_pins(begun) {}
-  held.add_unchained(bookings.filter(each => not week.has_begun(each)))
-  pinned.best_chains(held.diaries.bookings())
 }
 
 // Bookings that keep every rule, except that their chains may be broken.
@@ -69,15 +58,11 @@ fn Held.add(edit self, found: Booking) -> Bool {
   true
 }
 
-// Adds those that there's room for, with firm pins first and then those that have begun. It ignores
-// the chain, since a later one may mend it.
-fn Held.add_unchained(edit self, bookings: [Booking]) {
-  in_turn = bookings.sorted_by(each => {
-    (not @pinned.is_firm(each.request), not @pinned.has_begun(each.request))
-  })
-
-  for booking in in_turn {
-    if @has_room_for(booking) { _ = @add(booking) }
+// Adds the pins that there's room for, with the firm ones first. It ignores the chain, since a
+// later one may mend it.
+fn Held.add_unchained_pins(edit self) {
+  for pin in @pinned.pins.sorted_by(each => not @pinned.is_firm(each.request)) {
+    if @has_room_for(pin) { _ = @add(pin) }
   }
 }
 
@@ -132,9 +117,9 @@ fn Held.find_between(self, id: RequestId, first: Booking, second: Booking) -> Bo
 }
 
 // Returns whether it added any.
-fn Held.add_pins(edit self, pins: [Booking]) -> Bool {
+fn Held.add_pins(edit self) -> Bool {
   var has_added = false
-  for pin in pins {
+  for pin in @pinned.pins {
     if @settled.has(pin.request) { continue }
     _ = @diaries.find_in_hours(@pinned.week, pin.request, pin.instructor, pin.span) catch _ {
       continue

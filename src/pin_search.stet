@@ -54,12 +54,7 @@ pub fn improved(pinned: Pinned, first: [Booking], fresh_tries: Int) -> List<Book
 fn best_possible(pinned: Pinned, open: [RequestId]) -> Score {
   week = pinned.week
   firm = pinned.pins.map(pin => pin.request).filter(id => pinned.is_firm(id))
-  var ceiling = Score {
-    firm: firm.size,
-    begun: (firm + open).count(id => pinned.has_begun(id)),
-    kept: firm.size + open.count(id => pinned.is_pin(id)),
-  }
-
+  var ceiling = Score { firm: firm.size, kept: firm.size + open.count(id => pinned.is_pin(id)) }
   for learner, ids in (firm + open).group_by(id => week.requests[id].learner) {
     usable = Set.of(ids.flat_map(id => pinned.choices[Int(id)])).keys()
     minutes = min(usable.sum(id => Int(week.requests[id].length)), week.learners[learner].cap)
@@ -226,7 +221,6 @@ fn Run.count(edit self, booking: Booking, sign: Int) {
   has = had + sign * worth.minutes
   @minutes_by_learner[booking.learner] = has
   @score.firm += sign * worth.firm
-  @score.begun += sign * worth.begun
   @score.kept += sign * worth.pins
   @score.honored += @pinned.honored(booking.learner, has) - @pinned.honored(booking.learner, had)
   @score.minutes += sign * worth.minutes

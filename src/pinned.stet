@@ -16,6 +16,7 @@ pub type Pinned {
   firm: Set<RequestId>,
 }
 
+// The promises have to have passed `past.check`.
 pub fn Pinned.new(file: Week, promised: [Promise]) -> Pinned {
   var week = file.without_passed_times(), pins = List<Booking>()
   var choices = List<List<RequestId>>.filled_by(file.requests.size, at => [RequestId(at)])
@@ -38,9 +39,8 @@ pub fn Pinned.new(file: Week, promised: [Promise]) -> Pinned {
     choices.push(allowing)
   }
 
-  // Later pins give way to those that have begun, and so can't put them at fault.
-  begun = pins.filter(pin => week.has_begun(pin))
-  firm = firm_pins(week, pins, choices).union(firm_pins(week, begun, choices))
+  var firm = firm_pins(week, pins, choices)
+  firm.extend(pins.filter(pin => week.has_begun(pin)).map(pin => pin.request))
   Pinned { week, first_pin: file.requests.size, pins, choices, promised_minutes, firm }
 }
 
@@ -57,13 +57,11 @@ pub fn Pinned.as_pin(self, booking: Booking) -> Booking? {
   })
 }
 
-// Whether this is a pin that has to be kept, because no pin of its instructor's day breaks a rule.
-// For one that has begun, only the others that have begun count.
+// Whether this is a pin that has to be kept, because it has begun, or because no pin of its
+// instructor's day breaks a rule.
 pub fn Pinned.is_firm(self, id: RequestId) -> Bool { @firm.has(id) }
 
-pub fn Pinned.has_begun(self, id: RequestId) -> Bool {
-  @pin(id) is some(pin) and @week.has_begun(pin)
-}
+fn Pinned.has_begun(self, id: RequestId) -> Bool { @pin(id) is some(pin) and @week.has_begun(pin) }
 
 // The best chain for each instructor. `bookings` is in order of instructor, and then of time.
 pub fn Pinned.best_chains(self, bookings: [Booking]) -> List<Booking> {
@@ -98,19 +96,12 @@ pub fn Pinned.best_chain(self, diary: [Booking]) -> List<Booking> {
 }
 
 // What some lessons are worth, with what matters most first.
-pub data Worth {
-  begun_firm: Int = 0,
-  begun: Int = 0,
-  firm: Int = 0,
-  pins: Int = 0,
-  minutes: Int = 0,
-}
+pub data Worth { begun: Int = 0, firm: Int = 0, pins: Int = 0, minutes: Int = 0 }
 
 pub Worth is Ordered
 
 pub fn Worth.plus(self, other: Worth) -> Worth {
   Worth {
-    begun_firm: @begun_firm + other.begun_firm,
     begun: @begun + other.begun,
     firm: @firm + other.firm,
     pins: @pins + other.pins,
@@ -119,11 +110,9 @@ pub fn Worth.plus(self, other: Worth) -> Worth {
 }
 
 pub fn Pinned.worth(self, id: RequestId) -> Worth {
-  (is_firm, has_begun) = (@is_firm(id), @has_begun(id))
   Worth {
-    begun_firm: Int(is_firm and has_begun),
-    begun: Int(has_begun),
-    firm: Int(is_firm),
+    begun: Int(@has_begun(id)),
+    firm: Int(@is_firm(id)),
     pins: Int(@is_pin(id)),
     minutes: @week.requests[id].length,
   }
@@ -212,7 +201,7 @@ pub fn overworking(instructor: Instructor, diary: [Booking]) -> List<RequestId> 
 
 // How well a schedule meets a replan's aims, with what matters most first. `honored` is the part of
 // each learner's promised time that they get.
-pub data Score { firm: Int = 0, begun: Int = 0, kept: Int = 0, honored: Int = 0, minutes: Int = 0 }
+pub data Score { firm: Int = 0, kept: Int = 0, honored: Int = 0, minutes: Int = 0 }
 
 pub Score is Ordered
 
@@ -224,7 +213,6 @@ pub fn Pinned.score(self, bookings: [Booking]) -> Score {
   by_learner = bookings.group_by(each => each.learner)
   Score {
     firm: bookings.count(each => @is_firm(each.request)),
-    begun: bookings.count(each => @has_begun(each.request)),
     kept: bookings.count(each => @is_pin(each.request)),
     honored: by_learner
       .map((learner, taken) => @honored(learner, taken.sum(each => each.span.minutes())))
