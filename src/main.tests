@@ -798,3 +798,38 @@ test "whatever is edited, the past stays, or the first lesson that can't is repo
     expect run.exit_code == 0
   })
 }
+
+const bea_at_one = """
+  learner Bea
+    cap 2h
+  lesson Bea
+    length 1h
+    car manual
+    times Mon 13:00-14:00
+    pickup Mill
+    dropoff Park
+
+  """
+
+test "an instructor's hours aren't given to another by a # before the heading" with scenarios {
+  instructors = """
+    instructor Ann
+      manual Mon 09:00-12:00
+    #Instructor Raj
+      # off sick
+
+      manual Mon 13:00-17:00
+
+    """
+  expect_mistake(
+    school + instructors + bea_at_one,
+    "line 5: this instructor is commented out, but line 8 below isn't",
+  )
+}
+
+test "a remark after an instructor's name doesn't make a new person" with scenarios {
+  expect_mistake(
+    school + "instructor Ann # off from Thursday\n  manual Mon 13:00-17:00\n" + bea_at_one,
+    `line 3: an instructor's name can't have a "#", so put a remark on a line of its own`,
+  )
+}
