@@ -1,3 +1,4 @@
+import random
 import ./blocks { Mistake }
 import ./drawn
 import ./written
@@ -220,6 +221,51 @@ test "a word that's added to any line changes the week, or is refused" (seed: u3
     if line.starts_with("#") { continue }
     edited = lines[..at] + ["{line} Lane"] + lines[at + 1..]
     expect (parse(edited.join("\n")) catch _ { continue }) != week
+  }
+}
+
+fn lines_of(week: Week, seed: Int) -> List<Text> {
+  written.file(week, seed).text
+    .replace("\r\n", "\n")
+    .replace("\r", "\n")
+    .lines()
+    .map(line => copy line)
+}
+
+test "commenting out an instructor takes away just them, or else it's refused" (seed: u32) {
+  var rng = random.new(seed)
+  lines = lines_of(drawn.ordinary_week(seed, 2), seed)
+  week = parse(lines.join("\n"))
+  signs = each("#", "# ", "  ## ", "# #\t", "#\u{a0}")
+  for who, instructor in week.instructors {
+    heading = lines.find("instructor {instructor.name}") else panic("a heading")
+    var edited = copy lines, is_whole = true
+    edited[heading] = signs
+      + if rng.chance(0.5) { lines[heading] } else { lines[heading].upper_ascii() }
+    for at in heading + 1..lines.size {
+      if not lines[at].starts_with("  ") { break }
+      if rng.chance(0.7) { edited[at] = signs + lines[at] } else { is_whole = false }
+    }
+
+    if is_whole {
+      others = week.instructors[..who] + week.instructors[who + 1..]
+      expect parse(edited.join("\n")) == Week { ..week, instructors: others }
+    } else {
+      line = heading + 1
+      expect parse(edited.join("\n")) fails Mistake { line, .. }
+    }
+  }
+}
+
+test "a # anywhere else in an instructor's heading never makes a new person" (seed: u32) {
+  lines = lines_of(drawn.ordinary_week(seed, 2), seed)
+  for at, heading in lines {
+    if not heading.starts_with("instructor ") { continue }
+    line = at + 1
+    for column in 1..=heading.size {
+      edited = lines[..at] + ["{heading[..column]}#{heading[column..]}"] + lines[line..]
+      expect parse(edited.join("\n")) fails Mistake { line, .. }
+    }
   }
 }
 
