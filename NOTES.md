@@ -58,6 +58,9 @@ None.
 - Quotes have a meaning only in a list of places. Spaces just inside or outside them are ignored,
   but an invisible character outside them is a mistake. A quoted name with nothing visible is empty.
 - Lines may end with LF, CR LF or CR. Nothing may follow `school` on its line.
+- A comment's `#` signs may have spaces between them, so `# # instructor Raj` is a commented heading.
+  If several of those come before one line that starts no block, the first is reported.
+- A heading in PLAN may have a `#` in its name. It's then an instructor whom the file doesn't have.
 - Only the first mistake that's found in a file is reported.
 - A day that rule 11 protects is kept even if giving it up would save more promises elsewhere.
 - If a learner's promises that suit the file exceed their cap, each of them breaks a rule with the

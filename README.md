@@ -152,6 +152,16 @@ Blocks can come in any order. Lists of times and places take commas, or the line
 Use `-` in place of the file's name to read standard input. NOTES.md has the choices made where the
 spec was silent.
 
+### Comments
+
+A comment takes a whole line. **A `#` anywhere in an instructor's name is a mistake,** so a remark
+such as `# off from Thursday` needs a line of its own. In any other name, `#` is part of the name.
+
+**To comment out an instructor, put `#` before every line of their block.** If a comment's first word,
+after its `#` signs, is `instructor` in any case, the next line that's neither blank nor a comment has
+to start a block, if there is one. Otherwise the comment's line is a mistake, since the lines below
+it would go to the block above. Once an instructor's lessons have begun, see Midweek instead.
+
 ### People
 
 Two people need different names, whatever their case, even if one is an instructor and the other a

@@ -27,15 +27,28 @@ pub fn with_plain_lines(contents: [u8]) -> List<u8> {
 
 pub fn split(contents: [u8]) -> List<Block> {
   var blocks = List<Block>(), line = 0
+
+  // The first comment since the last other line that reads as an instructor's heading.
+  var hidden_heading: Int? = none
   for bytes in with_plain_lines(contents).split('\n') {
     line += 1
     text = unicode.trim(bytes.utf8() else fail Mistake { line, message: "this isn't UTF-8 text" })
-    if text.is_empty() or text.starts_with("#") { continue }
+    if text.is_empty() { continue }
+    if text.starts_with("#") {
+      if hidden_heading is none and hides_instructor(text) { hidden_heading = line }
+      continue
+    }
 
     words = unicode.words(text)
     field = Field { line, keyword: words[0].lower_ascii(), value: words[1..].join(" ") }
     if Kind.from_name(field.keyword) is some(kind) {
       blocks.push(open_block(kind, field))
+      hidden_heading = none
+    } else if hidden_heading is some(comment) {
+      fail Mistake {
+        line: comment,
+        message: "this instructor is commented out, but line {line} below isn't",
+      }
     } else {
       edit block = blocks.last() else fail field.mistake(
         "expected school, instructor, learner or lesson, but found \"{field.keyword}\""
@@ -47,6 +60,13 @@ pub fn split(contents: [u8]) -> List<Block> {
   blocks
 }
 
+// Whether a comment's first word, after its # signs, is "instructor".
+fn hides_instructor(comment: Str) -> Bool {
+  var rest = comment
+  while rest.strip_prefix("#") is some(after) { rest = unicode.trim(after) }
+  unicode.words(rest).first() is some(word) and word.equals_no_case_ascii(Kind.instructor.name)
+}
+
 fn open_block(kind: Kind, heading: Field) -> Block {
   if kind == :school and not heading.value.is_empty() {
     fail heading.mistake(
@@ -56,6 +76,12 @@ fn open_block(kind: Kind, heading: Field) -> Block {
 
   if kind != :school and heading.value.is_empty() {
     fail heading.mistake("\"{kind.name}\" needs a person's name after it")
+  }
+
+  if kind == :instructor and heading.value.has('#') {
+    fail heading.mistake(
+      `an instructor's name can't have a "#", so put a remark on a line of its own`
+    )
   }
 
   Block { line: heading.line, kind, name: heading.value }

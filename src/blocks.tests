@@ -7,6 +7,23 @@ test "lines are grouped under their headings, whatever the spacing and line endi
   ]
 }
 
+test "other comments may come inside a block, and one about an instructor may come before any" {
+  comment = each(
+    "#",
+    "# instructors",
+    "# instructor: Raj",
+    "# the instructor",
+    "#instructor#",
+    "# learner Bo",
+  )
+  expect split("instructor Ann\n{comment}\nmanual Mon 09:00-12:00")[0].fields.size == 1
+  expect split("# instructor Raj\n\n{comment}\nLearner #2\ncap 1h\n# instructor")[0].name == "#2"
+}
+
+test "of two commented headings above one line, the first is reported" {
+  expect split("# instructor\n# instructor Raj\nbreak 1h after 2h") fails Mistake { line: 1, .. }
+}
+
 test "a list goes on over commas and repeated lines" {
   lesson = split("lesson Bo\npickup Mill, Town Hall\ncar manual\npickup Park")[0]
   expect lesson.items("pickup").map(item => (item.line, item.value))

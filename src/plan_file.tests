@@ -40,7 +40,7 @@ test "that holds for names that look like other things, or don't print as they'r
     "\u{200e}",
     "\u{200b}",
   )
-  (instructor, learner) = each((name, "Bo"), ("Ann", name))
+  (instructor, learner) = each((name.replace("#", "No."), "Bo"), ("Ann", name))
   people = "instructor {instructor}; break 1h after 9h; manual Mon 09:00-12:00;"
     + "learner {learner}; cap 2h"
   place = if name.has(',') { "\"{name}\"" } else { copy name }
