@@ -833,3 +833,55 @@ test "a remark after an instructor's name doesn't make a new person" with scenar
     `line 3: an instructor's name can't have a "#", so put a remark on a line of its own`,
   )
 }
+
+test "direction marks are left out of the plan, and cost no promise" with scenarios {
+  lessons = [
+    "Bea | 1h | manual | Mon 09:00-10:00 | Flat #2 | Station\u{202c}",
+    "Carl | 1h | manual | Mon 10:00-11:00 | Station | Mill",
+    "Carl | 1h | manual | Mon 13:00-14:00 | Mill | Mill",
+  ]
+  week = morning(["Bea", "\u{202a}Carl\u{202c}"], lessons).replace("Ann", "Ann\u{200e}")
+    + "# instructor Raj\n#   manual Mon 13:00-17:00\n"
+  plan = """
+    Ann, Monday: 1h
+      09:00-10:00  Bea  manual  Flat #2 -> Station
+
+    Booked 1 of 1 lesson, 1h of 1h.
+
+    """
+  expect_replan(week, plan, """
+    Ann, Monday: 2h
+      09:00-10:00  Bea   manual  Flat #2 -> Station
+      10:00-11:00  Carl  manual  Station -> Mill
+
+    Not booked
+      Carl, 1h manual (line 21): no instructor with that kind of car works long enough at its times
+
+    Changes
+      Carl: now Mon 10:00-11:00 with Ann, manual, Station -> Mill
+
+    Booked 2 of 3 lessons, 2h of 3h.
+    Kept 1 of 1 promised lesson.
+
+    """)
+}
+
+test "a plan that showed a mark as U+FFFD is kept, with or without the mark" with scenarios {
+  mark = each("\u{202c}", "")
+  lesson = "Bea | 1h | manual | Mon 09:00-12:00 | Station{mark} | Mill"
+  plan = """
+    Ann, Monday: 1h
+      10:00-11:00  Bea  manual  Station -> Mill
+
+    Booked 1 of 1 lesson, 1h of 1h.
+
+    """
+  expect_replan(
+    morning(["{mark}Bea"], [lesson]).replace("Ann", "Ann{mark}"),
+    plan
+      .replace("Ann", "Ann\u{fffd}")
+      .replace("Bea", "\u{fffd}Bea")
+      .replace("Station", "Station\u{fffd}"),
+    plan + "Kept 1 of 1 promised lesson.\n",
+  )
+}
