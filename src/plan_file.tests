@@ -1,6 +1,8 @@
+import random
 import ./drawn
 import ./planner
 import ./samples { booking, week_of }
+import ./written
 
 fn school() -> Week {
   people =
@@ -46,6 +48,99 @@ test "that holds for names that look like other things, or don't print as they'r
   place = if name.has(',') { "\"{name}\"" } else { copy name }
   lesson = "{learner} | 1h | manual | Mon 09:00-12:00 | {place} | {place}"
   expect_read_back(week_of(people, [lesson, lesson, lesson]))
+}
+
+fn is_direction_mark(char: Char) -> Bool {
+  char is '\u{61c}' | '\u{200e}' | '\u{200f}' | '\u{202a}'..='\u{202e}' | '\u{2066}'..='\u{2069}'
+}
+
+// The weeks are the same but for the invisible characters in their names.
+fn expect_kept(before: Week, after: Week) {
+  planned = planner.plan(before, 0)
+  lessons = planned.bookings.map(each => promises.lesson_of(before, each))
+
+  // With no promises, the second has a `now` line for each lesson.
+  for text in [report.text(before, planned), report.text(before, planned, [])] {
+    expect not text.chars.any(char => is_direction_mark(char))
+    promised = parse(after, text)
+    expect promised.map(promise => promise.lesson) == lessons
+    expect not report.text(after, planner.replan(after, promised, 0), promised).contains(": was ")
+  }
+}
+
+fn week_with_names(instructor: Str, learner: Str, place: Str) -> Week {
+  people = "instructor {instructor}; break 1h after 9h; manual Mon 09:00-12:00;"
+    + "learner {learner}; cap 1h"
+  lesson = "{learner} | 1h | manual | Mon 09:00-12:00 | {place} | {place}"
+  week_of(people, [lesson, lesson])
+}
+
+test "no invisible character costs a promise, by coming or going" {
+  set_time_limit(120s)
+  plain = week_with_names("Ann Price", "Bo Lee", "Mill Lane")
+  for code in u32(0)..=0x10ffff {
+    c = Char.of(code) else continue
+    if not unicode.is_default_ignorable(c) { continue }
+    marked = week_with_names("{c}Ann {c} Price", "B{c}o Lee {c}", "{c} Mill Lane{c}")
+    expect_kept(marked, plain)
+    expect_kept(plain, marked)
+  }
+}
+
+const invisible: List<Text> = [
+  "\u{ad}",
+  "\u{61c}",
+  "\u{200b}",
+  "\u{200e}",
+  "\u{202a}",
+  "\u{202c}",
+  "\u{2069}",
+  "\u{feff}",
+]
+
+test "nor does changing one that's the whole of a name" {
+  (before, after) = (each(invisible), each(invisible))
+  expect_kept(week_with_names(before, "Bo", before), week_with_names(after, "Bo", after))
+  expect_kept(week_with_names("Ann", before, before), week_with_names("Ann", after, after))
+}
+
+// Puts invisible characters in the name's words, and as words of their own.
+fn with_invisible(name: Str, edit rng: random.Rng) -> Text {
+  var text = ""
+  for char in " {name} ".chars {
+    text.push_char(char)
+    if rng.chance(0.6) { continue }
+    text.add(invisible[rng.below(invisible.size)])
+    if char == ' ' and rng.chance(0.5) { text.push(' ') }
+  }
+
+  text.trim()
+}
+
+// The seed chooses the week and its names, which are made of a plan's own words.
+fn oddly_named(seed: Int, spelling_seed: Int) -> Week {
+  words: List<Text> = ["manual", "09:00-10:00", "->", "(break)", "Changes", "Bo,", "Mon:", "\u{1b}"]
+  var week = drawn.ordinary_week(seed, 12), rng = random.new(seed)
+  var spelling = random.new(spelling_seed)
+  names = List.filled_by(20, number => {
+    name = (rng.sample(words, rng.below(5)) + ["N{number}"]).join(" ")
+    with_invisible(name, edit spelling)
+  })
+
+  for at, edit instructor in week.instructors { instructor.name = names[at] }
+  for at, edit learner in week.learners { learner.name = names[5 + at] }
+  week.places = names[17..]
+  week_file.parse(written.file(week, seed).text)
+}
+
+test "a plan is kept, however the invisible characters in its week's names change" (seed: u32) {
+  expect_kept(oddly_named(seed, seed + 1), oddly_named(seed, seed + 2))
+}
+
+test "two places that are printed alike are read back too" {
+  people = "instructor Ann; break 1h after 9h; manual Mon 09:00-12:00; learner Bo; cap 1h"
+  other = each("X\u{2}", "X\u{fffd}")
+  expect_read_back(week_of(people, ["Bo | 1h | manual | Mon 09:00-12:00 | X\u{1} | {other}"]))
 }
 
 test "an edited plan keeps its spellings, and everything but its lessons is ignored" {
