@@ -1,7 +1,9 @@
 # Notes
 
 ## Open questions about the spec
-None.
+- Should a place's name be allowed to have `->` in it? Rule 15 says that a printed plan is always
+  kept, but `A -> B -> C` can be read in two ways. The first that a request of that learner's allows
+  is taken, so the wrong one can be if both are allowed.
 
 ## Rules that must always hold
 1. Where one learner gets out is where that instructor's next learner gets in, unless a night comes
@@ -31,6 +33,8 @@ None.
 14. A lesson in PLAN that starts before that time has begun. Whenever a plan is printed, every such
     lesson is in it, unchanged, however many later promises have to give way. If they can't all stay
     within these rules, that's a mistake in PLAN.
+15. A printed plan, handed back with the same week however its names' invisible characters change, is
+    accepted and keeps every promise.
 
 ## Other rules that a user would notice
 - Hours and times lie within one day, from 00:00 to 24:00, so no lesson runs over midnight. Those
@@ -55,6 +59,10 @@ None.
 - Names of people and places match whatever their case, their kind of space or apostrophe, and any
   invisible characters. The first spelling is the one that's printed, and the school's list of
   places counts as coming first.
+- A control character in a name is printed as U+FFFD, and matches that or any other control
+  character. So two names that are printed alike are one name.
+- Older plans have U+FFFD for a direction mark. If a name in PLAN has one, and matches no name in the
+  file, it's matched without it.
 - Quotes have a meaning only in a list of places. Spaces just inside or outside them are ignored,
   but an invisible character outside them is a mistake. A quoted name with nothing visible is empty.
 - Lines may end with LF, CR LF or CR. Nothing may follow `school` on its line.
@@ -71,6 +79,7 @@ None.
   `Not booked` and `Changes` sections run to the next line that isn't indented. A sum may be wrong,
   and a heading's may be left out, but other words in its place are a mistake.
 - A missing `Booked` line is reported at PLAN's last line.
-- A `was` line spells the names as PLAN does, and the day, hours and car as the program does.
+- A `was` line spells the names as PLAN does, less any direction marks and repeated spaces, and the
+  day, hours and car as the program does.
 - A begun lesson that can't stay is `no longer asked for` if no request is left for it, however the
   earlier ones share theirs out. That reason comes first, and then the instructor's hours.

@@ -68,6 +68,10 @@ You may delete rows from PLAN, or add some under a day's heading, with two or mo
 columns. Sums, gaps, blank lines and the `Not booked` and `Changes` sections are ignored. Any other
 line is a mistake, and so is a PLAN without its `Booked` line. Either file may be `-`, but not both.
 
+Adding or removing invisible characters in a name, as pasting and retyping can, never costs a promise.
+Direction marks (U+061C, U+200E, U+200F, U+202A to U+202E and U+2066 to U+2069) are left out of every
+name in a printed plan.
+
 **If you delete one of two like requests, either promise may go,** unless you delete its row too,
 or just one of the two lessons has begun.
 
@@ -241,6 +245,10 @@ hasn't begun. These are **only tested**:
   and in scripted ones of up to 4,100 requests, PLAN's rows less the `was` lines plus the `now` lines
   have to be the new plan's rows. The order of those lines, their reasons and reading `--from` are
   tested by examples.
+- **That invisible characters cost no promise.** Each one is added to names and taken out again, and
+  random weeks with odd names are planned with one spelling and replanned with another.
+- **A `#` on an instructor's lines.** In random files, commenting out a heading has to take away just
+  that instructor or be refused, and a `#` anywhere else in it has to be refused.
 - **Large weeks,** of up to 100 instructors and 4,100 requests. A script holds the printed lessons,
   gaps and totals against the file, and checks that each other request is reported. It doesn't
   judge the reasons.

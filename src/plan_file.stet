@@ -1,9 +1,7 @@
 // Reads the promises out of a plan that was printed earlier, and that the manager may have edited.
-import printf
 import unicode
 import ./blocks { Mistake }
 import ./promises { Lesson, Promise, Spelling }
-import ./report
 import ./times { Span }
 import ./week { InstructorId, LearnerId, PlaceId, Transmission, Week }
 import ./week_file { name_key }
@@ -27,7 +25,7 @@ pub fn parse(week: Week, contents: [u8]) -> List<Promise> {
 
     if section is :day(heading) and read_row(week, known, heading, line, text) is some(promise) {
       promised.push(promise)
-    } else if read_heading(text) is some(heading) {
+    } else if read_heading(known, text) is some(heading) {
       section = :day(heading)
     } else if text == "Not booked" or text == "Changes" {
       section = :ignored
@@ -57,11 +55,12 @@ fn is_gap(text: Str) -> Bool {
 }
 
 // A name may have commas and colons, so this reads from the right.
-fn read_heading(text: Str) -> Heading? {
+fn read_heading(known: Known, text: Str) -> Heading? {
   (who_and_when, some(after)) = text.cut_last(':') else return none
   (instructor, some(day)) = who_and_when.cut_last(',') else return none
   sum = unicode.trim(after)
-  if instructor.is_empty() or not (sum == "no lessons" or is_sum(sum)) { return none }
+  if instructor.is_empty() and not known.instructors.is_name(instructor) { return none }
+  if not (sum == "no lessons" or is_sum(sum)) { return none }
   Heading { instructor: unicode.trim(instructor), day: try times.parse_day(unicode.trim(day)) }
 }
 
@@ -88,8 +87,8 @@ fn read_row(week: Week, known: Known, heading: Heading, line: Int, text: Str) ->
   if cells.size < 3 { return none }
   span = (try times.parse_hours(cells[0])).days_later(heading.day)
 
-  // A name is usually one cell. But printing drops some invisible characters, and so may leave one
-  // with two spaces in a row, or with nothing.
+  // A name is usually one cell. But without its direction marks it may have nothing left, or in an
+  // older plan have two spaces in a row.
   car_at = 2 + (cells[2..].find_where(cell => read_car(cell) is not none) else -1)
   car = try read_car(cells[car_at])
   learner = cells[1..car_at].join("  ")
@@ -119,17 +118,25 @@ fn read_row(week: Week, known: Known, heading: Heading, line: Int, text: Str) ->
 fn read_car(cell: Str) -> Transmission? { Transmission.from_name(cell.lower_ascii()) }
 
 // Finds a name's position in one of the week's lists.
-type Directory { numbers: Map<Text, Int> }
+type Directory { by_key: Map<Text, Int>, by_legible_key: Map<Text, Int> }
 
-// A name with a control character isn't printed as it's written, so it's found by either form.
-fn Directory.new(names: [Text], printed: fn(Str) -> Text) -> Directory {
-  var numbers = Map<Text, Int>()
-  for number, name in names { numbers[name_key(printed(name))] = number }
-  for number, name in names { numbers[name_key(name)] = number }
-  Directory { numbers }
+fn Directory.new(names: [Text]) -> Directory {
+  var by_key = Map<Text, Int>(), by_legible_key = Map<Text, Int>()
+  for number, name in names {
+    by_key[name_key(name)] = number
+    by_legible_key[legible_key(name)] = number
+  }
+
+  Directory { by_key, by_legible_key }
 }
 
-fn Directory.find(self, name: Str) -> Int? { @numbers.get(name_key(name)) }
+// Older plans showed a direction mark as U+FFFD, so that's ignored if nothing matches with it.
+fn Directory.find(self, name: Str) -> Int? {
+  if @by_key.get(name_key(name)) is some(number) { return number }
+  if name.contains("\u{fffd}") { @by_legible_key.get(legible_key(name)) } else { none }
+}
+
+fn legible_key(name: Str) -> Text { name_key(name_key(name).replace("\u{fffd}", "")) }
 
 fn Directory.is_name(self, text: Str) -> Bool {
   not (text.is_empty() or text.contains("  ")) or @find(text) is not none
@@ -139,12 +146,9 @@ type Known { learners: Directory, instructors: Directory, places: Directory }
 
 fn Known.new(week: Week) -> Known {
   Known {
-    learners: Directory(week.learners.map(each => each.name), name => report.cell_text(name)),
-    instructors: Directory(
-      week.instructors.map(each => each.name),
-      name => printf.replace_control_chars(name),
-    ),
-    places: Directory(week.places, name => report.cell_text(name)),
+    learners: Directory(week.learners.map(each => each.name)),
+    instructors: Directory(week.instructors.map(each => each.name)),
+    places: Directory(week.places),
   }
 }
 

@@ -3,6 +3,7 @@ import ./drawn
 import ./planner
 import ./samples { booking, week_of }
 import ./written
+import ./report
 
 fn school() -> Week {
   people =
@@ -82,6 +83,7 @@ test "no invisible character costs a promise, by coming or going" {
     c = Char.of(code) else continue
     if not unicode.is_default_ignorable(c) { continue }
     marked = week_with_names("{c}Ann {c} Price", "B{c}o Lee {c}", "{c} Mill Lane{c}")
+    expect not report.text(marked, planner.plan(marked, 0)).contains("\u{fffd}")
     expect_kept(marked, plain)
     expect_kept(plain, marked)
   }
@@ -143,6 +145,19 @@ test "two places that are printed alike are read back too" {
   expect_read_back(week_of(people, ["Bo | 1h | manual | Mon 09:00-12:00 | X\u{1} | {other}"]))
 }
 
+test "U+FFFD in a name is ignored only if nobody's name has it there" {
+  people = "learner Bo; cap 1h; learner Bo\u{1}; cap 1h; learner Cy\u{1} \u{202c} Lee; cap 1h"
+  (name, learner) = each(
+    ("Bo", some(0)),
+    ("Bo\u{fffd}", some(1)),
+    ("Cy\u{fffd} \u{fffd} Lee", some(2)),
+    ("Cy\u{fffd}  Lee", some(2)),
+    ("Cy Lee", none),
+  )
+  promised = parse(week_of(people, []), "Ann, Mon:\n9:00-9:30  {name}  manual  A -> B\n{totals}")
+  expect promised[0].lesson.learner.map(id => Int(id)) == learner
+}
+
 test "an edited plan keeps its spellings, and everything but its lessons is ignored" {
   text = """
     ann price, Monday: 200h
@@ -195,6 +210,7 @@ test "any other line is a mistake" {
     "  noon  (break)",
     "# a remark",
     "Ann Price, Funday: 1h",
+    ", Monday: 1h",
     "Note, Monday: ring Bo",
     "Booked by phone",
     "Kept for later",

@@ -41,7 +41,7 @@ pub fn text(week: Week, plan: Plan, promised: List<Promise>? = none) -> Text {
 }
 
 fn day_text(week: Week, instructor: Instructor, day_name: Str, lessons: [Booking]) -> Text {
-  heading = "{printf.replace_control_chars(instructor.name)}, {day_name}"
+  heading = "{shown(instructor.name)}, {day_name}"
   if lessons.is_empty() { return "{heading}: no lessons\n" }
 
   var rows = List<List<Text>>()
@@ -54,9 +54,9 @@ fn day_text(week: Week, instructor: Instructor, day_name: Str, lessons: [Booking
 
     rows.push([
       "  {lesson.span.hours_text()}",
-      week.learners[lesson.learner].name,
+      shown(week.learners[lesson.learner].name),
       week.requests[lesson.request].car.name,
-      "{week.places[lesson.pickup]} -> {week.places[lesson.dropoff]}",
+      "{shown(week.places[lesson.pickup])} -> {shown(week.places[lesson.dropoff])}",
     ])
   }
 
@@ -65,7 +65,7 @@ fn day_text(week: Week, instructor: Instructor, day_name: Str, lessons: [Booking
 
 fn left_out_line(week: Week, plan: Plan, left_out: LeftOut) -> Text {
   request = week.requests[left_out.request]
-  name = printf.replace_control_chars(week.learners[request.learner].name)
+  name = shown(week.learners[request.learner].name)
   lesson = "{minutes_text(request.length)} {request.car.name}"
   "{name}, {lesson} (line {request.line}): {reason_text(week, plan, left_out)}"
 }
@@ -129,9 +129,9 @@ fn changes_text(week: Week, plan: Plan, promised: [Promise], changed: Changes) -
 
 fn change_line(names: Spelling, verb: Str, span: Span, car: Transmission) -> Text {
   when = "{span.day_name().first_bytes(3)} {span.hours_text()}"
-  instructor = printf.replace_control_chars(names.instructor)
-  trip = "{cell_text(names.pickup)} -> {cell_text(names.dropoff)}"
-  "{cell_text(names.learner)}: {verb} {when} with {instructor}, {car.name}, {trip}"
+  instructor = shown(names.instructor)
+  trip = "{shown(names.pickup)} -> {shown(names.dropoff)}"
+  "{shown(names.learner)}: {verb} {when} with {instructor}, {car.name}, {trip}"
 }
 
 fn totals_text(week: Week, plan: Plan) -> Text {
@@ -143,5 +143,17 @@ fn totals_text(week: Week, plan: Plan) -> Text {
 
 fn total_minutes(bookings: [Booking]) -> Int { bookings.sum(booking => booking.span.minutes()) }
 
-// A name as a lesson's row shows it, which is safe to send to a terminal.
-pub fn cell_text(name: Str) -> Text { unicode.format_table([[name]], []).trim_suffix("\n") }
+// A name as a plan shows it, which is safe to send to a terminal and has the same `name_key`. It
+// never has two spaces in a row, since those end a column.
+fn shown(name: Str) -> Text {
+  var unmarked = ""
+  for char in name.chars {
+    if not is_direction_mark(char) { unmarked.push_char(char) }
+  }
+
+  printf.replace_control_chars(unmarked.split(' ').filter(word => not word.is_empty()).join(" "))
+}
+
+fn is_direction_mark(char: Char) -> Bool {
+  char is '\u{61c}' | '\u{200e}' | '\u{200f}' | '\u{202a}'..='\u{202e}' | '\u{2066}'..='\u{2069}'
+}

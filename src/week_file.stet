@@ -1,4 +1,5 @@
 // Reads the manager's file into a Week. README.md describes the format.
+import printf
 import unicode
 import ./blocks { Block, Field }
 import ./times { Length, Minutes, Span }
@@ -14,7 +15,7 @@ data School {
   places: Names = Names {},  // This is empty if the file doesn't list them.
 }
 
-// Names that read the same have the same key, whether they were typed or pasted.
+// Names that read the same have the same key, whether they were typed, pasted or printed in a plan.
 pub fn name_key(name: Str) -> Text {
   var visible = ""
   for char in name.chars {
@@ -22,7 +23,7 @@ pub fn name_key(name: Str) -> Text {
     visible.push_char(if char is '‘' | '’' | 'ʼ' { '\'' } else { char })
   }
 
-  unicode.name_key(unicode.words(visible).join(" "))
+  unicode.name_key(printf.replace_control_chars(unicode.words(visible).join(" ")))
 }
 
 // Numbers names in the order that they're first seen.

@@ -183,8 +183,10 @@ test "no kind of space and no invisible character tells two names apart" {
   }
 }
 
-test "nor does the shape of an apostrophe, but anything else that can be read does" {
+test "nor does the kind of apostrophe or control character, but anything else does" {
   expect are_one_name("O'Neil", each("O’Neil", "O‘Neil", "OʼNeil"))
+  expect are_one_name("Bo\u{1}", each("Bo\u{1b}", "Bo\u{fffd}"))
+    and not are_one_name("Bo\u{1}", "Bo")
   expect not are_one_name("1 2 René's", each("12 René's", "1 2 Rene's", "1 2 Renés", "1-2 René's"))
 }
 

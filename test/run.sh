@@ -57,7 +57,14 @@ expect_text out '  Ed: was Mon 11:00-12:00 with Ann Price, manual, College -> St
 expect_text out 'Booked 5 of 9 lessons, 8h of 13h.'
 expect_text out 'Kept 5 of 7 promised lessons.'
 
-# And its midweek replan.
+# A direction mark in a request that's then cancelled.
+sed "30s/Station/&$(printf '\342\200\254')/" "$example" > marked
+"$PROGRAM" marked | cmp - plan
+sed 26,32d marked > edited
+expect_exit 0 "$PROGRAM" edited --keep plan
+expect_text out 'Kept 7 of 7 promised lessons.'
+
+# The midweek replan in README.md.
 sed 's/Mon 13:00-17:00/Mon 09:00-12:00, Tue 13:00-17:00/' "$example" > edited
 expect_exit 0 "$PROGRAM" edited --keep plan
 expect_text out '  Dina: now Mon 09:00-11:00 with Raj Patel'
