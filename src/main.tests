@@ -885,3 +885,14 @@ test "a plan that showed a mark as U+FFFD is kept, with or without the mark" wit
     plan + "Kept 1 of 1 promised lesson.\n",
   )
 }
+
+test "a plan that was saved twice is refused, and cancels nobody" with scenarios {
+  plan =
+    "Ann, Monday: 1h\n  13:00-14:00  Bea  manual  Mill -> Park\n\nBooked 1 of 1 lesson, 1h of 1h.\n"
+  expect_plan_mistake(
+    school + "instructor Ann\n  manual Mon 13:00-17:00\n" + bea_at_one,
+    plan + plan.replace("Bea", "BEA"),
+    "line 6: this lesson is already on line 2",
+    each("", "--from 'Tue 08:00'"),
+  )
+}
