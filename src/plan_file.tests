@@ -194,6 +194,43 @@ test "an edited plan keeps its spellings, and everything but its lessons is igno
   }
 }
 
+test "a row is refused if it repeats an earlier one, however it's spelled, and not otherwise" (
+  seed: u32,
+) {
+  // The week has the first two names of each kind, but not the others.
+  people = "instructor I0; instructor I1; school; break 1h after 9h; learner L0; cap 1h;"
+    + "learner L1; cap 1h"
+  week = week_of(people, ["L0 | 1h | manual | Mon 09:00-12:00 | P0 | P1"])
+  var rng = random.new(seed), rows = List<List<Int>>(), text = ""
+  var row = List.filled_by(8, _ => rng.below(4))
+  for _ in 0..6 {
+    // Each row differs from the last in at most one part.
+    row[rng.below(8)] = rng.below(4)
+    row[6] %= Transmission.all.size
+    [instructor, learner, pickup, dropoff] = List.filled_by(4, at => {
+      name = "{["I", "L", "P", "P"][at]}{row[at]}"
+      with_invisible(if rng.chance(0.5) { name } else { name.lower_ascii() }, edit rng)
+    }) else panic("four names")
+
+    hours = "{if rng.chance(0.5) { "0" } else { "" }}{row[4]}:00-1{row[5]}:00"
+    car = Transmission.all[row[6]].name
+    text.add("{instructor}, {written.day_names[row[7]]}:\n")
+    text.add("{hours}  {learner}  {car}  {pickup} -> {dropoff}\n")
+    if rows.find(row) is some(earlier) {
+      line = 2 * rows.size + 2
+      expect parse(week, text + totals) fails Mistake {
+        line,
+        message: "this lesson is already on line {2 * earlier + 2}",
+      }
+
+      return
+    }
+
+    rows.push(row)
+    expect parse(week, text + totals).size == rows.size
+  }
+}
+
 test "any other line is a mistake" {
   line = each(
     "  10:00  Bo  manual  Mill -> Mill",

@@ -190,7 +190,7 @@ pub fn expect_sound_replan(week: Week, old_plan: Str, text: Str) {
     } else {
       lost = line.cut_text(" (").0.replace(": was ", ": ")
       _ = lessons.remove(lessons.find(lost) else panic("a was line is for a promise"))
-      expect not added.has(lost)
+      expect not added.has(lost) and not lessons_in(text).has(lost)
     }
   }
 
