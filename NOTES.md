@@ -28,7 +28,7 @@
     a `travel` time of over 24 hours, one may lose promises. If it joins such a day to a lesson that
     has begun, the day gives way, by rule 14.
 12. No lesson changes without the manager being told: PLAN's lessons, less the `was` lines, plus the
-    `now` lines, are exactly the new plan's.
+    `now` lines, are exactly the new plan's. No lesson with a `was` line is in the new plan.
 13. Every printed lesson that starts before the `--from` time is one of PLAN's, unchanged.
 14. A lesson in PLAN that starts before that time has begun. Whenever a plan is printed, every such
     lesson is in it, unchanged, however many later promises have to give way. If they can't all stay
@@ -74,7 +74,6 @@
 - If a learner's promises that suit the file exceed their cap, each of them breaks a rule with the
   rest. So does each that competes with others for too few requests.
 - A learner's promised time counts all their rows in PLAN, even those that are no longer asked for.
-- A row that's in PLAN twice is two promises, and one lesson keeps only one of them.
 - In PLAN, a lesson row belongs to the heading above it, and is a mistake if there's none. The
   `Not booked` and `Changes` sections run to the next line that isn't indented. A sum may be wrong,
   and a heading's may be left out, but other words in its place are a mistake.

@@ -66,7 +66,8 @@ one if everything has to move.
 
 You may delete rows from PLAN, or add some under a day's heading, with two or more spaces between
 columns. Sums, gaps, blank lines and the `Not booked` and `Changes` sections are ignored. Any other
-line is a mistake, and so is a PLAN without its `Booked` line. Either file may be `-`, but not both.
+line is a mistake, and so is a PLAN without its `Booked` line. So is a row that repeats an earlier
+one's learner, instructor, day, hours, car and places. Either file may be `-`, but not both.
 
 Adding or removing invisible characters in a name, as pasting and retyping can, never costs a promise.
 Direction marks (U+061C, U+200E, U+200F, U+202A to U+202E and U+2066 to U+2069) are left out of every

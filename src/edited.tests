@@ -46,7 +46,9 @@ pub fn of(original: Week, seed: Int) -> Replan {
   }
 
   for _ in 0..rng.below(4) { edit_week(edit week, edit rng) }
-  with_plan(week, rows.join("") + "Booked 0 of 0 lessons, 0m of 0m.\n")
+
+  // The two plans may share a row, and the program refuses one that's repeated.
+  with_plan(week, Set.of(rows).keys().join("") + "Booked 0 of 0 lessons, 0m of 0m.\n")
 }
 
 fn with_plan(week: Week, plan_text: Str) -> Replan {

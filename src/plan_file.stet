@@ -15,6 +15,7 @@ type Section = day(Heading) | ignored | neither
 pub fn parse(week: Week, contents: [u8]) -> List<Promise> {
   known = Known(week)
   var promised = List<Promise>(), section = Section.neither, has_totals = false, line = 0
+  var row_lines = Map<RowKey, Int>()
   plain = blocks.with_plain_lines(contents)
   for bytes in (plain.strip_suffix("\n") else plain).split('\n') {
     line += 1
@@ -24,6 +25,11 @@ pub fn parse(week: Week, contents: [u8]) -> List<Promise> {
     if section is :ignored and not indented.starts_with(text) { continue }
 
     if section is :day(heading) and read_row(week, known, heading, line, text) is some(promise) {
+      first = row_lines.get_or_insert(row_key(promise), line)
+      if first != line {
+        fail Mistake { line, message: "this lesson is already on line {first}" }
+      }
+
       promised.push(promise)
     } else if read_heading(known, text) is some(heading) {
       section = :day(heading)
@@ -113,6 +119,22 @@ fn read_row(week: Week, known: Known, heading: Heading, line: Int, text: Str) ->
   if readings.size <= 1 { return readings.pop() }
   readings.first_where(each => week.requests.any(request => each.lesson.is_allowed_by(request)))
     else readings[0]
+}
+
+// Two rows have the same key if one repeats the other. A Lesson alone doesn't tell apart the names
+// that the week doesn't have.
+data RowKey { lesson: Lesson, unknown: Spelling }
+
+fn row_key(promise: Promise) -> RowKey {
+  (lesson, names) = (promise.lesson, promise.spelling)
+  unknown = Spelling {
+    learner: if lesson.learner is none { name_key(names.learner) } else { "" },
+    instructor: if lesson.instructor is none { name_key(names.instructor) } else { "" },
+    pickup: if lesson.pickup is none { name_key(names.pickup) } else { "" },
+    dropoff: if lesson.dropoff is none { name_key(names.dropoff) } else { "" },
+  }
+
+  RowKey { lesson, unknown }
 }
 
 fn read_car(cell: Str) -> Transmission? { Transmission.from_name(cell.lower_ascii()) }

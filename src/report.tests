@@ -79,7 +79,7 @@ test "changes are listed by learner, with the first reason that applies" {
       14:00-15:00  YAN         manual  Mill -> Moon
       12:00-13:30  zoë müller  manual  park -> pier
       09:00-10:00  Bo          manual  Mill -> Park
-      09:00-10:00  BO          manual  Mill -> Park
+      10:00-11:00  BO          manual  Mill -> Park
       08:00-08:45  Bo          automatic  Mill -> Mill
     Raj, Wednesday:
       09:00-09:45  Bo          automatic  Mill -> Mill
@@ -92,7 +92,7 @@ test "changes are listed by learner, with the first reason that applies" {
   ]
   expect text(week, Plan { bookings, left_out: [] }, promised).cut_text("Changes\n").1 == """
       Bo: was Mon 08:00-08:45 with ann, automatic, Mill -> Mill (no longer asked for)
-      BO: was Mon 09:00-10:00 with ann, manual, Mill -> Park (no longer asked for)
+      BO: was Mon 10:00-11:00 with ann, manual, Mill -> Park (no longer asked for)
       Bo: was Wed 09:00-09:45 with Raj, automatic, Mill -> Mill (the instructor isn't available)
       Bo: now Wed 09:00-09:45 with Ann, automatic, Mill -> Mill
       zoë müller: was Mon 12:00-13:30 with ann, manual, park -> pier (no longer fits with the other lessons)
