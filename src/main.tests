@@ -896,3 +896,21 @@ test "a plan that was saved twice is refused, and cancels nobody" with scenarios
     each("", "--from 'Tue 08:00'"),
   )
 }
+
+test "a promise that's typed in the wrong section is refused, and not dropped" with scenarios {
+  section = each("Not booked", "Changes")
+  expect_plan_mistake(
+    school + "instructor Ann\n  manual Mon 13:00-17:00\n" + bea_at_one,
+    """
+      Ann, Monday: no lessons
+
+      {section}
+        Bea, 1h manual (line 7): every suitable instructor is booked at its times
+        13:00-14:00  Bea  manual  Mill -> Park
+
+      Booked 0 of 1 lesson, 0m of 1h.
+
+      """,
+    "line 5: this lesson is under \"{section}\", but has to be under a day's heading",
+  )
+}
