@@ -1,5 +1,6 @@
 import random
 import ./drawn
+import ./edited
 import ./planner
 import ./samples { booking, week_of }
 import ./written
@@ -228,6 +229,31 @@ test "a row is refused if it repeats an earlier one, however it's spelled, and n
 
     rows.push(row)
     expect parse(week, text + totals).size == rows.size
+  }
+}
+
+test "wherever a row is typed in a printed plan, it's a promise or a mistake" (seed: u32) {
+  replan = edited.tiny(seed, 6)
+  week = replan.week
+  planned = planner.replan(week, replan.promised, 0)
+  lines = report.text(week, planned, replan.promised).lines().map(line => copy line)
+  row = each("", " ", "\t") + each(
+    "10:00-11:00  L0  manual  A -> B",
+    "9:00-9:30    Someone New   Automatic  the mill->the park ",
+  )
+
+  var is_in_a_day = false
+  for at in 0..=lines.size {
+    (line, text) = (at + 1, (lines[..at] + [row] + lines[at..]).join("\n"))
+    if is_in_a_day {
+      expect parse(week, text).count(promise => promise.line == line) == 1
+    } else {
+      expect parse(week, text) fails Mistake { line, .. }
+    }
+
+    if lines.get(at) is some(next) and not (next.is_empty() or next.starts_with(" ")) {
+      is_in_a_day = next.contains("day: ")
+    }
   }
 }
 
