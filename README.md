@@ -65,9 +65,10 @@ time. After a few edits it's several times quicker than a fresh plan, and it tak
 one if everything has to move.
 
 You may delete rows from PLAN, or add some under a day's heading, with two or more spaces between
-columns. Sums, gaps, blank lines and the `Not booked` and `Changes` sections are ignored. Any other
-line is a mistake, and so is a PLAN without its `Booked` line. So is a row that repeats an earlier
-one's learner, instructor, day, hours, car and places. Either file may be `-`, but not both.
+columns. A row is a mistake if it's under `Not booked` or `Changes`, or if it repeats an earlier
+one's learner, instructor, day, hours, car and places. Sums, gaps, blank lines and the rest of those
+two sections are ignored. Any other line is a mistake, and so is a PLAN without its `Booked` line.
+Either file may be `-`, but not both.
 
 Adding or removing invisible characters in a name, as pasting and retyping can, never costs a promise.
 Direction marks (U+061C, U+200E, U+200F, U+202A to U+202E and U+2066 to U+2069) are left out of every
@@ -246,6 +247,8 @@ hasn't begun. These are **only tested**:
   and in scripted ones of up to 4,100 requests, PLAN's rows less the `was` lines plus the `now` lines
   have to be the new plan's rows. The order of those lines, their reasons and reading `--from` are
   tested by examples.
+- **Rows that are repeated or out of place.** Random rows have to be refused just when they repeat
+  one, and a row that's typed at any line of a printed plan has to be a promise or a mistake.
 - **That invisible characters cost no promise.** Each one is added to names and taken out again, and
   random weeks with odd names are planned with one spelling and replanned with another.
 - **A `#` on an instructor's lines.** In random files, commenting out a heading has to take away just

@@ -9,7 +9,7 @@ import ./week_file { name_key }
 data Heading { instructor: Text, day: Int }
 
 // The part of the plan that a line is in.
-type Section = day(Heading) | ignored | neither
+type Section = day(Heading) | ignored(title: Text) | neither
 
 // Fails with a `blocks.Mistake`. The promises are in the plan's order.
 pub fn parse(week: Week, contents: [u8]) -> List<Promise> {
@@ -22,7 +22,14 @@ pub fn parse(week: Week, contents: [u8]) -> List<Promise> {
     indented = bytes.utf8() else fail Mistake { line, message: "this isn't UTF-8 text" }
     text = unicode.trim(indented)
     if text.is_empty() or is_gap(text) { continue }
-    if section is :ignored and not indented.starts_with(text) { continue }
+    if section is :ignored(title) {
+      if is_row(week, known, text) {
+        message = "this lesson is under \"{title}\", but has to be under a day's heading"
+        fail Mistake { line, message }
+      }
+
+      if not indented.starts_with(text) { continue }
+    }
 
     if section is :day(heading) and read_row(week, known, heading, line, text) is some(promise) {
       first = row_lines.get_or_insert(row_key(promise), line)
@@ -34,7 +41,7 @@ pub fn parse(week: Week, contents: [u8]) -> List<Promise> {
     } else if read_heading(known, text) is some(heading) {
       section = :day(heading)
     } else if text == "Not booked" or text == "Changes" {
-      section = :ignored
+      section = :ignored(text)
     } else if is_booked_line(text) or is_kept_line(text) {
       section = :neither
       has_totals = has_totals or is_booked_line(text)
@@ -119,6 +126,11 @@ fn read_row(week: Week, known: Known, heading: Heading, line: Int, text: Str) ->
   if readings.size <= 1 { return readings.pop() }
   readings.first_where(each => week.requests.any(request => each.lesson.is_allowed_by(request)))
     else readings[0]
+}
+
+// Whether this would be a lesson row under a day's heading. Any heading gives the same answer.
+fn is_row(week: Week, known: Known, text: Str) -> Bool {
+  read_row(week, known, Heading { instructor: "", day: 0 }, 0, text) is not none
 }
 
 // Two rows have the same key if one repeats the other. A Lesson alone doesn't tell apart the names

@@ -166,7 +166,8 @@ test "an edited plan keeps its spellings, and everything but its lessons is igno
 
     9:15-10:15     BO  Manual   mill  ->  12 elm road, leeds
     Not booked
-      10:15-11:15  Bo  manual  Mill -> Mill
+      10:15-11:15  Bo  manual  Mill
+      ring Bo, Monday: 1h
     Changes
       Bo: now Mon 09:00-10:00 with Ann Price, manual, Mill -> Mill
     Booked 9 of 1,000 lessons, 1h of 900h.
