@@ -28,7 +28,7 @@ pub fn with_plain_lines(contents: [u8]) -> List<u8> {
 pub fn split(contents: [u8]) -> List<Block> {
   var blocks = List<Block>(), line = 0
 
-  // The first comment since the last other line that reads as an instructor's heading.
+  // The line of a commented instructor's heading, until the next block starts.
   var hidden_heading: Int? = none
   for bytes in with_plain_lines(contents).split('\n') {
     line += 1
