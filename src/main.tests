@@ -4,7 +4,7 @@ import ./drawn
 import ./edited { Replan }
 import ./printed
 import ./replan_model
-import ./samples { lesson_blocks }
+import ./samples { learner_blocks, lesson_blocks }
 import ./week { Week }
 import ./written
 
@@ -220,7 +220,7 @@ fn expect_replan(week: Str, plan: Str, stdout: Str) {
 // Ann's Monday morning, with these learners and lessons.
 fn morning(learners: [Str], lessons: [Str], hours: Str = "Mon 09:00-12:00") -> Text {
   "school\nbreak 30m after 4h\ninstructor Ann\nmanual {hours}\n"
-    + learners.map(name => "learner {name}\ncap 2h\n").join("")
+    + learner_blocks(learners, "2h")
     + lesson_blocks(lessons)
 }
 
@@ -913,4 +913,175 @@ test "a promise that's typed in the wrong section is refused, and not dropped" w
       """,
     "line 5: this lesson is under \"{section}\", but has to be under a day's heading",
   )
+}
+
+test "a lesson is refused for the break, for its length or for the car" with scenarios {
+  instructor = "instructor Ann\nmanual Mon 09:00-13:00\nbreak 20m after 2h\n"
+  lessons = lesson_blocks([
+    "Bea | 2h | manual | Mon 09:00-11:00 | Mill | Park",
+    "Carl | 1h | manual | Mon 11:00-12:19 | Park | Mill",
+    "Dee | 2h30m | manual | Mon 09:00-13:00 | Mill | Mill",
+    "Ed | 1h | automatic | Mon 09:00-13:00 | Park | Mill",
+  ])
+  learners = learner_blocks(["Bea", "Carl", "Dee", "Ed"], "4h")
+  expect_plan(school + instructor + learners + lessons, """
+    Ann, Monday: 2h
+      09:00-11:00  Bea  manual  Mill -> Park
+
+    Not booked
+      Carl, 1h manual (line 20): wherever it would fit, the instructor would work too long without a break
+      Dee, 2h30m manual (line 26): it's longer than any suitable instructor may work without a break
+      Ed, 1h automatic (line 32): no instructor has that kind of car this week
+
+    Booked 1 of 4 lessons, 2h of 6h30m.
+
+    """)
+}
+
+test "a learner needs time to travel from one instructor to another" with scenarios {
+  instructors = "instructor Ann\nmanual Mon 09:00-11:00\ninstructor Raj\nmanual Mon 11:00-13:00\n"
+  lessons = lesson_blocks([
+    "Bea | 2h | manual | Mon 09:00-11:00 | Mill | Park",
+    "Bea | 1h | manual | Mon 11:00-12:19 | Pier | Mill",
+  ])
+  week = school + "travel 20m\n" + instructors + learner_blocks(["Bea"], "4h") + lessons
+  expect_plan(week.replace("\n", "\r\n"), """
+    Ann, Monday: 2h
+      09:00-11:00  Bea  manual  Mill -> Park
+
+    Raj, Monday: no lessons
+
+    Not booked
+      Bea, 1h manual (line 16): wherever it would chain, the learner is in another lesson or within 20m of one elsewhere
+
+    Booked 1 of 2 lessons, 2h of 3h.
+
+    """)
+}
+
+test "a chain runs on over midnight, until there's been a night" with scenarios {
+  instructor = "instructor Ann\nmanual Mon 22:00-24:00, Tue 00:00-02:00, Wed 09:00-10:00\n"
+  lessons = lesson_blocks([
+    "Bea | 2h | manual | Mon 22:00-24:00 | Mill | Park",
+    "Carl | 30m | manual | Tue 00:00-00:59 | Pier | Pier",
+    "Dee | 1h | manual | Wed 09:00-10:00 | Pier | Mill",
+  ])
+  expect_plan(school + instructor + learner_blocks(["Bea", "Carl", "Dee"], "4h") + lessons, """
+    Ann, Monday: 2h
+      22:00-24:00  Bea  manual  Mill -> Park
+
+    Ann, Tuesday: no lessons
+
+    Ann, Wednesday: 1h
+      09:00-10:00  Dee  manual  Pier -> Mill
+
+    Not booked
+      Carl, 30m manual (line 17): its places don't chain with the lessons around any free time
+
+    Booked 2 of 3 lessons, 3h of 3h30m.
+
+    """)
+}
+
+test "--effort 0 is first come, first served" with scenarios {
+  lessons = [
+    "Bea | 1h | manual | Mon 09:00-10:00 | Mill | Park",
+    "Carl | 2h | manual | Mon 09:00-11:00 | Mill | Mill",
+  ]
+  stdout = """
+    Ann, Monday: 1h
+      09:00-10:00  Bea  manual  Mill -> Park
+
+    Not booked
+      Carl, 2h manual (line 15): every suitable instructor is booked at its times
+
+    Booked 1 of 2 lessons, 1h of 3h.
+
+    """
+  with_week(morning(["Bea", "Carl"], lessons, "Mon 09:00-11:00"), () => {
+    expect run_command("week --effort 0") == CommandResult { stdout }
+  })
+}
+
+test "rows are kept with an arrow in a place's name, or a learner called manual" with scenarios {
+  lessons = [
+    "Bea | 1h | manual | Mon 09:00-12:00 | Station | Gate -> Yard",
+    "manual | 1h | manual | Mon 09:00-12:00 | Gate -> Yard | Mill",
+  ]
+  plan = """
+    Ann\u{fffd}, Monday: 2h
+      09:30-10:30  Bea  manual  Station\u{fffd} -> Gate -> Yard
+      10:30-11:30  manual  manual  Gate -> Yard -> Mill
+
+    Booked 2 of 2 lessons, 2h of 2h.
+
+    """
+  expect_replan(morning(["Bea", "manual"], lessons), plan, """
+    Ann, Monday: 2h
+      09:30-10:30  Bea     manual  Station -> Gate -> Yard
+      10:30-11:30  manual  manual  Gate -> Yard -> Mill
+
+    Booked 2 of 2 lessons, 2h of 2h.
+    Kept 2 of 2 promised lessons.
+
+    """)
+}
+
+test "learners who have left come last under Changes, in PLAN's order" with scenarios {
+  plan = """
+    Raj, Monday: 2h
+      09:00-10:00  Zed  manual  Pier -> Ford
+      11:00-12:00  Yan  manual  Ford -> Pier
+
+    Sam, Monday: 1h
+      09:00-10:00  Yan  manual  Pier -> Ford
+
+    Booked 3 of 3 lessons, 3h of 3h.
+
+    """
+  expect_replan(morning(["Bea"], ["Bea | 1h | manual | Mon 09:00-10:00 | Mill | Park"]), plan, """
+    Ann, Monday: 1h
+      09:00-10:00  Bea  manual  Mill -> Park
+
+    Changes
+      Bea: now Mon 09:00-10:00 with Ann, manual, Mill -> Park
+      Zed: was Mon 09:00-10:00 with Raj, manual, Pier -> Ford (no longer asked for)
+      Yan: was Mon 09:00-10:00 with Sam, manual, Pier -> Ford (no longer asked for)
+      Yan: was Mon 11:00-12:00 with Raj, manual, Ford -> Pier (no longer asked for)
+
+    Booked 1 of 1 lesson, 1h of 1h.
+    Kept 0 of 3 promised lessons.
+
+    """)
+}
+
+test "a kept lesson leaves a lost promise the request that allows it" with scenarios {
+  lessons = [
+    "Bea | 1h | manual | Mon 09:00-10:00, Tue 09:00-10:00 | Mill | Mill",
+    "Bea | 1h | manual | Mon 09:00-10:00 | Mill | Mill",
+  ]
+  plan = """
+    Ann, Monday: 1h
+      09:00-10:00  Bea  manual  Mill -> Mill
+
+    Ann, Tuesday: 1h
+      09:00-10:00  Bea  manual  Mill -> Mill
+
+    Booked 2 of 2 lessons, 2h of 2h.
+
+    """
+  expect_replan(morning(["Bea"], lessons, "Mon 09:00-10:00"), plan, """
+    Ann, Monday: 1h
+      09:00-10:00  Bea  manual  Mill -> Mill
+
+    Not booked
+      Bea, 1h manual (line 7): every suitable instructor is booked at its times
+
+    Changes
+      Bea: was Tue 09:00-10:00 with Ann, manual, Mill -> Mill (the instructor isn't available)
+
+    Booked 1 of 2 lessons, 1h of 2h.
+    Kept 1 of 2 promised lessons.
+
+    """)
 }

@@ -11,6 +11,10 @@ fn lesson_block(row: Str) -> Text {
 
 pub fn lesson_blocks(rows: [Str]) -> Text { rows.map(row => lesson_block(row)).join("") }
 
+pub fn learner_blocks(names: [Str], cap: Str) -> Text {
+  names.map(name => "learner {name}\ncap {cap}\n").join("")
+}
+
 // `people` is the rest of the file, with ";" for a new line.
 pub fn week_of(people: Str, lessons: [Str]) -> Week {
   week_file.parse(people.replace(";", "\n") + "\n" + lesson_blocks(lessons))
