@@ -1,8 +1,6 @@
 // The outline of a week's file: blocks of lines, where each line is a keyword and a value.
 import unicode
-
-// Something wrong with the file, in words for the manager.
-pub data Mistake { line: Int, message: Text }
+import ./input { Mistake }
 
 pub table Kind | keywords: Str {
   school       | "break travel places"
@@ -19,24 +17,17 @@ pub data Field { line: Int, keyword: Text, value: Text }
 // `name` is the rest of the block's first line.
 pub data Block { line: Int, kind: Kind, name: Text, fields: List<Field> = [] }
 
-// Returns a file without its byte-order mark, and with LF for each kind of line ending.
-pub fn with_plain_lines(contents: [u8]) -> List<u8> {
-  unmarked = contents.strip_prefix("\u{feff}") else contents
-  unmarked.replace("\r\n", "\n").replace("\r", "\n")
-}
-
 pub fn split(contents: [u8]) -> List<Block> {
-  var blocks = List<Block>(), line = 0
+  var blocks = List<Block>()
 
   // The line of a commented instructor's heading, until the next block starts.
   var hidden_heading: Int? = none
-  for bytes in with_plain_lines(contents).split('\n') {
-    line += 1
-    text = unicode.trim(bytes.utf8() else fail Mistake { line, message: "this isn't UTF-8 text" })
-    if text.is_empty() { continue }
+  _ = input.for_each_line(contents, (line, untrimmed) => {
+    text = unicode.trim(untrimmed)
+    if text.is_empty() { return }
     if text.starts_with("#") {
       if hidden_heading is none and hides_instructor(text) { hidden_heading = line }
-      continue
+      return
     }
 
     words = unicode.words(text)
@@ -55,7 +46,7 @@ pub fn split(contents: [u8]) -> List<Block> {
       )
       block.add(field)
     }
-  }
+  })
 
   blocks
 }

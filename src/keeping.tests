@@ -1,5 +1,5 @@
-import ./blocks { Mistake }
 import ./edited { Replan }
+import ./input { Mistake }
 import ./model
 import ./plan_file
 import ./planner { Plan }

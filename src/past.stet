@@ -1,12 +1,12 @@
 // The lessons in PLAN that have begun. They can't be undone, so the file has to allow them all.
-import ./blocks { Mistake }
 import ./changes { Loss }
+import ./input { Mistake }
 import ./matching { Matching }
 import ./promises { Promise }
 import ./rules
 import ./week { RequestId, Week }
 
-// Fails with a `blocks.Mistake` for the first that can't stay along with those before it. They're
+// Fails with an `input.Mistake` for the first that can't stay along with those before it. They're
 // taken by start time, and ties in PLAN's order.
 pub fn check(week: Week, promised: [Promise]) {
   begun = promised

@@ -1,6 +1,6 @@
 // Reads the promises out of a plan that was printed earlier, and that the manager may have edited.
 import unicode
-import ./blocks { Mistake }
+import ./input { Mistake }
 import ./promises { Lesson, Promise, Spelling }
 import ./times { Span }
 import ./week { InstructorId, LearnerId, PlaceId, Transmission, Week }
@@ -11,24 +11,21 @@ data Heading { instructor: Text, day: Int }
 // The part of the plan that a line is in.
 type Section = day(Heading) | ignored(title: Text) | neither
 
-// Fails with a `blocks.Mistake`. The promises are in the plan's order.
+// Fails with an `input.Mistake`. The promises are in the plan's order.
 pub fn parse(week: Week, contents: [u8]) -> List<Promise> {
   known = Known(week)
-  var promised = List<Promise>(), section = Section.neither, has_totals = false, line = 0
+  var promised = List<Promise>(), section = Section.neither, has_totals = false
   var row_lines = Map<RowKey, Int>()
-  plain = blocks.with_plain_lines(contents)
-  for bytes in (plain.strip_suffix("\n") else plain).split('\n') {
-    line += 1
-    indented = bytes.utf8() else fail Mistake { line, message: "this isn't UTF-8 text" }
+  last_line = input.for_each_line(contents, (line, indented) => {
     text = unicode.trim(indented)
-    if text.is_empty() or is_gap(text) { continue }
+    if text.is_empty() or is_gap(text) { return }
     if section is :ignored(title) {
       if is_row(week, known, text) {
         message = "this lesson is under \"{title}\", but has to be under a day's heading"
         fail Mistake { line, message }
       }
 
-      if not indented.starts_with(text) { continue }
+      if not indented.starts_with(text) { return }
     }
 
     if section is :day(heading) and read_row(week, known, heading, line, text) is some(promise) {
@@ -48,10 +45,10 @@ pub fn parse(week: Week, contents: [u8]) -> List<Promise> {
     } else {
       fail Mistake { line, message: "expected {example_in(section)}, but found \"{text}\"" }
     }
-  }
+  })
 
   if not has_totals {
-    fail Mistake { line: max(line, 1), message: "this plan has no \"Booked\" line" }
+    fail Mistake { line: last_line, message: "this plan has no \"Booked\" line" }
   }
 
   promised

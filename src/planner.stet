@@ -74,7 +74,7 @@ pub fn plan(week: Week, tries: Int) -> Plan {
 }
 
 // Plans the week again, and changes as little as it can of what was promised. With no promises,
-// that's a fresh plan. Fails with a `blocks.Mistake` if the lessons that have begun can't all stay.
+// that's a fresh plan. Fails with an `input.Mistake` if the lessons that have begun can't all stay.
 pub fn replan(week: Week, promised: [Promise], tries: Int) -> Plan {
   claim if succeeds {
     rules.are_kept(week, result.bookings) and rules.are_in_order(result.bookings)

@@ -2,6 +2,7 @@
 import printf
 import unicode
 import ./blocks { Block, Field }
+import ./input { Mistake }
 import ./times { Length, Minutes, Span }
 import ./week {
   BreakRule, Instructor, Learner, LearnerId, PlaceId, Request, Shift, Transmission, Week,
@@ -38,7 +39,7 @@ fn Names.intern(edit self, name: Str) -> Int {
   @spellings.size - 1
 }
 
-// Fails with a `blocks.Mistake`. The blocks can come in any order.
+// Fails with an `input.Mistake`. The blocks can come in any order.
 pub fn parse(contents: [u8]) -> Week {
   // The planner takes an instructor and a learner to be two people.
   claim if succeeds {
@@ -190,6 +191,6 @@ fn read_place(item: Field, school: School) -> Text {
   school.places.spellings[number]
 }
 
-fn expected(field: Field, wanted: Str) -> blocks.Mistake {
+fn expected(field: Field, wanted: Str) -> Mistake {
   field.mistake("expected {wanted}, but found \"{field.value}\"")
 }

@@ -1,5 +1,4 @@
 import random
-import ./blocks { Mistake }
 import ./drawn
 import ./written
 
