@@ -1,10 +1,10 @@
 // Reads the promises out of a plan that was printed earlier, and that the manager may have edited.
 import unicode
 import ./input { Mistake }
+import ./names { Names, name_key }
 import ./promises { Lesson, Promise, Spelling }
 import ./times { Span }
 import ./week { InstructorId, LearnerId, PlaceId, Transmission, Week }
-import ./week_file { name_key }
 
 data Heading { instructor: Text, day: Int }
 
@@ -69,7 +69,7 @@ fn read_heading(known: Known, text: Str) -> Heading? {
   (who_and_when, some(after)) = text.cut_last(':') else return none
   (instructor, some(day)) = who_and_when.cut_last(',') else return none
   sum = unicode.trim(after)
-  if instructor.is_empty() and not known.instructors.is_name(instructor) { return none }
+  if instructor.is_empty() and not could_be_name(known.instructors, instructor) { return none }
   if not (sum == "no lessons" or is_sum(sum)) { return none }
   Heading { instructor: unicode.trim(instructor), day: try times.parse_day(unicode.trim(day)) }
 }
@@ -102,7 +102,7 @@ fn read_row(week: Week, known: Known, heading: Heading, line: Int, text: Str) ->
   car_at = 2 + (cells[2..].find_where(cell => read_car(cell) is not none) else -1)
   car = try read_car(cells[car_at])
   learner = cells[1..car_at].join("  ")
-  if not known.learners.is_name(learner) { return none }
+  if not could_be_name(known.learners, learner) { return none }
 
   // A place's name may have an arrow of its own, so the reading that was asked for is preferred.
   parts = cells[car_at + 1..].join("  ").split_text("->").map(part => copy part)
@@ -115,7 +115,8 @@ fn read_row(week: Week, known: Known, heading: Heading, line: Int, text: Str) ->
       dropoff: unicode.trim(parts[arrow..].join("->")),
     }
 
-    if known.places.is_name(spelling.pickup) and known.places.is_name(spelling.dropoff) {
+    if could_be_name(known.places, spelling.pickup)
+        and could_be_name(known.places, spelling.dropoff) {
       readings.push(Promise { line, lesson: known.lesson(spelling, span, car), spelling })
     }
   }
@@ -148,48 +149,27 @@ fn row_key(promise: Promise) -> RowKey {
 
 fn read_car(cell: Str) -> Transmission? { Transmission.from_name(cell.lower_ascii()) }
 
-// Finds a name's position in one of the week's lists.
-type Directory { by_key: Map<Text, Int>, by_legible_key: Map<Text, Int> }
-
-fn Directory.new(names: [Text]) -> Directory {
-  var by_key = Map<Text, Int>(), by_legible_key = Map<Text, Int>()
-  for number, name in names {
-    by_key[name_key(name)] = number
-    by_legible_key[legible_key(name)] = number
-  }
-
-  Directory { by_key, by_legible_key }
+fn could_be_name(names: Names, text: Str) -> Bool {
+  not (text.is_empty() or text.contains("  ")) or names.find_printed(text) is not none
 }
 
-// Older plans showed a direction mark as U+FFFD, so that's ignored if nothing matches with it.
-fn Directory.find(self, name: Str) -> Int? {
-  if @by_key.get(name_key(name)) is some(number) { return number }
-  if name.contains("\u{fffd}") { @by_legible_key.get(legible_key(name)) } else { none }
-}
-
-fn legible_key(name: Str) -> Text { name_key(name_key(name).replace("\u{fffd}", "")) }
-
-fn Directory.is_name(self, text: Str) -> Bool {
-  not (text.is_empty() or text.contains("  ")) or @find(text) is not none
-}
-
-type Known { learners: Directory, instructors: Directory, places: Directory }
+type Known { learners: Names, instructors: Names, places: Names }
 
 fn Known.new(week: Week) -> Known {
   Known {
-    learners: Directory(week.learners.map(each => each.name)),
-    instructors: Directory(week.instructors.map(each => each.name)),
-    places: Directory(week.places),
+    learners: Names.of(week.learners.map(each => each.name)),
+    instructors: Names.of(week.instructors.map(each => each.name)),
+    places: Names.of(week.places),
   }
 }
 
 fn Known.lesson(self, spelling: Spelling, span: Span, car: Transmission) -> Lesson {
   Lesson {
-    learner: @learners.find(spelling.learner).map(number => LearnerId(number)),
-    instructor: @instructors.find(spelling.instructor).map(number => InstructorId(number)),
+    learner: @learners.find_printed(spelling.learner).map(number => LearnerId(number)),
+    instructor: @instructors.find_printed(spelling.instructor).map(number => InstructorId(number)),
     span,
     car,
-    pickup: @places.find(spelling.pickup).map(number => PlaceId(number)),
-    dropoff: @places.find(spelling.dropoff).map(number => PlaceId(number)),
+    pickup: @places.find_printed(spelling.pickup).map(number => PlaceId(number)),
+    dropoff: @places.find_printed(spelling.dropoff).map(number => PlaceId(number)),
   }
 }

@@ -5,6 +5,7 @@ import ./planner
 import ./samples { booking, week_of }
 import ./written
 import ./report
+import ./week_file
 
 fn school() -> Week {
   people =

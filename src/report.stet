@@ -1,13 +1,12 @@
 // The printed plan: each instructor's days, the lessons that don't fit, any changes, and the
 // totals.
-import printf
 import unicode
 import ./changes { Changes }
+import ./names { name_key, shown }
 import ./planner { LeftOut, Plan }
 import ./promises { Promise, Spelling }
 import ./times { Span, minutes_text }
 import ./week { Booking, Instructor, InstructorId, Transmission, Week }
-import ./week_file { name_key }
 
 // `promised` is none for a fresh plan.
 pub fn text(week: Week, plan: Plan, promised: List<Promise>? = none) -> Text {
@@ -142,18 +141,3 @@ fn totals_text(week: Week, plan: Plan) -> Text {
 }
 
 fn total_minutes(bookings: [Booking]) -> Int { bookings.sum(booking => booking.span.minutes()) }
-
-// A name as a plan shows it, which is safe to send to a terminal and has the same `name_key`. It
-// never has two spaces in a row, since those end a column.
-fn shown(name: Str) -> Text {
-  var unmarked = ""
-  for char in name.chars {
-    if not is_direction_mark(char) { unmarked.push_char(char) }
-  }
-
-  printf.replace_control_chars(unmarked.split(' ').filter(word => not word.is_empty()).join(" "))
-}
-
-fn is_direction_mark(char: Char) -> Bool {
-  char is '\u{61c}' | '\u{200e}' | '\u{200f}' | '\u{202a}'..='\u{202e}' | '\u{2066}'..='\u{2069}'
-}

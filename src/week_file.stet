@@ -1,8 +1,7 @@
 // Reads the manager's file into a Week. README.md describes the format.
-import printf
-import unicode
 import ./blocks { Block, Field }
 import ./input { Mistake }
+import ./names { Names, name_key }
 import ./times { Length, Minutes, Span }
 import ./week {
   BreakRule, Instructor, Learner, LearnerId, PlaceId, Request, Shift, Transmission, Week,
@@ -13,30 +12,7 @@ const default_travel = 15
 data School {
   breaks: BreakRule? = none,
   travel: Length = default_travel,
-  places: Names = Names {},  // This is empty if the file doesn't list them.
-}
-
-// Names that read the same have the same key, whether they were typed, pasted or printed in a plan.
-pub fn name_key(name: Str) -> Text {
-  var visible = ""
-  for char in name.chars {
-    if unicode.is_default_ignorable(char) { continue }
-    visible.push_char(if char is '‘' | '’' | 'ʼ' { '\'' } else { char })
-  }
-
-  unicode.name_key(printf.replace_control_chars(unicode.words(visible).join(" ")))
-}
-
-// Numbers names in the order that they're first seen.
-data Names { numbers: Map<Text, Int> = Map(), spellings: List<Text> = [] }
-
-fn Names.find(self, name: Str) -> Int? { @numbers.get(name_key(name)) }
-
-fn Names.intern(edit self, name: Str) -> Int {
-  if @find(name) is some(number) { return number }
-  @numbers[name_key(name)] = @spellings.size
-  @spellings.push(name)
-  @spellings.size - 1
+  places: Names = Names(),  // This is empty if the file doesn't list them.
 }
 
 // Fails with an `input.Mistake`. The blocks can come in any order.
@@ -62,7 +38,7 @@ pub fn parse(contents: [u8]) -> Week {
 
   learner_names = distinct_names(learners)
 
-  var places = Names {}
+  var places = Names()
   Week {
     instructors: instructors.map(block => read_instructor(block, school)),
     learners: learners.map(block => read_learner(block)),
@@ -81,9 +57,9 @@ fn distinct_names(people: [Block]) -> Names {
     }
   }
 
-  var names = Names {}
+  var names = Names()
   for at, person in people {
-    invariant every a in people[..at] { names.numbers.has(name_key(a.name)) }
+    invariant every a in people[..at] { names.by_key.has(name_key(a.name)) }
     invariant every a in people[..at] {
       every b in people[..at] { a == b or name_key(a.name) != name_key(b.name) }
     }

@@ -1,4 +1,5 @@
 import random
+import unicode
 import ./drawn
 import ./written
 
