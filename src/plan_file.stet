@@ -1,12 +1,11 @@
 // Reads the promises out of a plan that was printed earlier, and that the manager may have edited.
 import unicode
 import ./input { Mistake }
-import ./names { Names, name_key }
+import ./names { name_key }
+import ./plan_row { Heading, Known }
 import ./promises { Lesson, Promise, Spelling }
-import ./times { Span }
-import ./week { InstructorId, LearnerId, PlaceId, Transmission, Week }
-
-data Heading { instructor: Text, day: Int }
+import ./times
+import ./week { Week }
 
 // The part of the plan that a line is in.
 type Section = day(Heading) | ignored(title: Text) | neither
@@ -20,7 +19,7 @@ pub fn parse(week: Week, contents: [u8]) -> List<Promise> {
     text = unicode.trim(indented)
     if text.is_empty() or is_gap(text) { return }
     if section is :ignored(title) {
-      if is_row(week, known, text) {
+      if plan_row.parse(known, text) is not none {
         message = "this lesson is under \"{title}\", but has to be under a day's heading"
         fail Mistake { line, message }
       }
@@ -28,7 +27,8 @@ pub fn parse(week: Week, contents: [u8]) -> List<Promise> {
       if not indented.starts_with(text) { return }
     }
 
-    if section is :day(heading) and read_row(week, known, heading, line, text) is some(promise) {
+    if section is :day(heading) and plan_row.parse(known, text) is some(row) {
+      promise = row.promise(week, known, heading, line)
       first = row_lines.get_or_insert(row_key(promise), line)
       if first != line {
         fail Mistake { line, message: "this lesson is already on line {first}" }
@@ -69,7 +69,7 @@ fn read_heading(known: Known, text: Str) -> Heading? {
   (who_and_when, some(after)) = text.cut_last(':') else return none
   (instructor, some(day)) = who_and_when.cut_last(',') else return none
   sum = unicode.trim(after)
-  if instructor.is_empty() and not could_be_name(known.instructors, instructor) { return none }
+  if instructor.is_empty() and known.instructors.find_printed("") is none { return none }
   if not (sum == "no lessons" or is_sum(sum)) { return none }
   Heading { instructor: unicode.trim(instructor), day: try times.parse_day(unicode.trim(day)) }
 }
@@ -92,45 +92,6 @@ fn is_kept_line(text: Str) -> Bool {
   is_sum(kept) and is_sum(total)
 }
 
-fn read_row(week: Week, known: Known, heading: Heading, line: Int, text: Str) -> Promise? {
-  cells = text.split_text("  ").map(cell => unicode.trim(cell)).filter(cell => not cell.is_empty())
-  if cells.size < 3 { return none }
-  span = (try times.parse_hours(cells[0])).days_later(heading.day)
-
-  // A name is usually one cell. But without its direction marks it may have nothing left, or in an
-  // older plan have two spaces in a row.
-  car_at = 2 + (cells[2..].find_where(cell => read_car(cell) is not none) else -1)
-  car = try read_car(cells[car_at])
-  learner = cells[1..car_at].join("  ")
-  if not could_be_name(known.learners, learner) { return none }
-
-  // A place's name may have an arrow of its own, so the reading that was asked for is preferred.
-  parts = cells[car_at + 1..].join("  ").split_text("->").map(part => copy part)
-  var readings = List<Promise>()
-  for arrow in 1..parts.size {
-    spelling = Spelling {
-      learner,
-      instructor: heading.instructor,
-      pickup: unicode.trim(parts[..arrow].join("->")),
-      dropoff: unicode.trim(parts[arrow..].join("->")),
-    }
-
-    if could_be_name(known.places, spelling.pickup)
-        and could_be_name(known.places, spelling.dropoff) {
-      readings.push(Promise { line, lesson: known.lesson(spelling, span, car), spelling })
-    }
-  }
-
-  if readings.size <= 1 { return readings.pop() }
-  readings.first_where(each => week.requests.any(request => each.lesson.is_allowed_by(request)))
-    else readings[0]
-}
-
-// Whether this would be a lesson row under a day's heading. Any heading gives the same answer.
-fn is_row(week: Week, known: Known, text: Str) -> Bool {
-  read_row(week, known, Heading { instructor: "", day: 0 }, 0, text) is not none
-}
-
 // Two rows have the same key if one repeats the other. A Lesson alone doesn't tell apart the names
 // that the week doesn't have.
 data RowKey { lesson: Lesson, unknown: Spelling }
@@ -145,31 +106,4 @@ fn row_key(promise: Promise) -> RowKey {
   }
 
   RowKey { lesson, unknown }
-}
-
-fn read_car(cell: Str) -> Transmission? { Transmission.from_name(cell.lower_ascii()) }
-
-fn could_be_name(names: Names, text: Str) -> Bool {
-  not (text.is_empty() or text.contains("  ")) or names.find_printed(text) is not none
-}
-
-type Known { learners: Names, instructors: Names, places: Names }
-
-fn Known.new(week: Week) -> Known {
-  Known {
-    learners: Names.of(week.learners.map(each => each.name)),
-    instructors: Names.of(week.instructors.map(each => each.name)),
-    places: Names.of(week.places),
-  }
-}
-
-fn Known.lesson(self, spelling: Spelling, span: Span, car: Transmission) -> Lesson {
-  Lesson {
-    learner: @learners.find_printed(spelling.learner).map(number => LearnerId(number)),
-    instructor: @instructors.find_printed(spelling.instructor).map(number => InstructorId(number)),
-    span,
-    car,
-    pickup: @places.find_printed(spelling.pickup).map(number => PlaceId(number)),
-    dropoff: @places.find_printed(spelling.dropoff).map(number => PlaceId(number)),
-  }
 }

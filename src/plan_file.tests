@@ -2,10 +2,12 @@ import random
 import ./drawn
 import ./edited
 import ./planner
-import ./samples { booking, week_of }
-import ./written
 import ./report
+import ./samples { booking, week_of }
+import ./times { Span }
+import ./week { PlaceId, Transmission }
 import ./week_file
+import ./written
 
 fn school() -> Week {
   people =
