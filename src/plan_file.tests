@@ -2,10 +2,9 @@ import random
 import ./drawn
 import ./edited
 import ./planner
+import ./promises { Lesson, Spelling }
 import ./report
 import ./samples { booking, week_of }
-import ./times { Span }
-import ./week { PlaceId, Transmission }
 import ./week_file
 import ./written
 
