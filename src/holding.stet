@@ -53,7 +53,7 @@ fn Held.of(pinned: Pinned, bookings: [Booking]) -> Held {
 fn Held.add(edit self, found: Booking) -> Bool {
   booking = @pinned.as_pin(found) else found
   @settled.add(booking.request)
-  @matching.add(@pinned.choices, Int(booking.request)) catch _ { return false }
+  @matching.add(@pinned.choices[booking.request]) catch _ { return false }
   @diaries.add(booking)
   true
 }

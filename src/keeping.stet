@@ -32,25 +32,19 @@ fn with_requests(
 ) -> List<Booking> {
   changed = changes.between(promised, bookings.map(each => promises.lesson_of(pinned.week, each)))
   keeps = changed.requests_of_kept(pinned.week, bookings)
-  var assigned = bookings.sorted_by(each => not keeps.has(each.request))
-  lessons = assigned.map(each => promises.lesson_of(pinned.week, each))
-    + changed.was.map(promise => promise.lesson)
-  choices = lessons.map(lesson => lesson.requests_allowing(week))
+  kept = bookings.filter(each => keeps.has(each.request))
+  added = bookings.filter(each => not keeps.has(each.request))
+
+  kept_choices = kept.map(each => promises.lesson_of(pinned.week, each).requests_allowing(week))
+  lost_choices = changed.was.map(promise => promise.lesson.requests_allowing(week))
+  added_choices = added.map(each => promises.lesson_of(pinned.week, each).requests_allowing(week))
 
   var matching = Matching()
-  for at in 0..keeps.size {
-    matching.add(choices, at) catch _ { panic("each lesson has a request") }
-  }
+  matching.add_all(kept_choices) catch _ { panic("each kept lesson has a request") }
+  matching.make_room_for(lost_choices)
+  matching.add_all(added_choices) catch _ { panic("each new lesson has a request") }
 
-  for at in assigned.size..lessons.size {
-    matching.add(choices, at) catch _ {}
-  }
-
-  matching.remove_from(assigned.size)
-  for at in keeps.size..assigned.size {
-    matching.add(choices, at) catch _ { panic("each lesson has a request") }
-  }
-
-  for request, at in matching.holders { assigned[at].request = request }
+  var assigned = kept + added
+  for at, request in matching.requests() { assigned[at].request = request }
   assigned
 }

@@ -2,8 +2,9 @@
 // several may allow it, so earlier lessons move to other requests to make room for later ones.
 import ./week { RequestId }
 
-// Lessons are known by their positions in a list of `choices`, which has the requests for each.
-pub type Matching { pub readonly holders: Map<RequestId, Int> = Map() }
+// A lesson is given by its choices, which are the requests that allow it. It's then known by its
+// position among all that were given, whether or not it got a request.
+pub type Matching { choices: List<[RequestId]> = [], holders: Map<RequestId, Int> = Map() }
 
 // These lessons have too few requests between them, and would have enough without any one of them.
 pub data Shortage { lessons: List<Int> }
@@ -13,11 +14,14 @@ data Mover { lesson: Int, held: RequestId? = none, taker: Int = 0 }
 
 pub fn Matching.new() -> Matching { Matching {} }
 
-// Fails with a Shortage that includes this lesson, and then changes nothing.
-pub fn Matching.add(edit self, choices: [List<RequestId>], lesson: Int) {
-  var queue: List<Mover> = [Mover { lesson }], asked_for = Set<RequestId>(), at = 0
+// Fails with a Shortage that includes this lesson, and then moves no other.
+pub fn Matching.add(edit self, choices: [RequestId]) {
+  from choices
+
+  var queue: List<Mover> = [Mover { lesson: @choices.size }], asked_for = Set<RequestId>(), at = 0
+  @choices.push(choices)
   while at < queue.size {
-    wanted = choices[queue[at].lesson]
+    wanted = @choices[queue[at].lesson]
     if wanted.first_where(request => not @holders.has(request)) is some(free) {
       var request = free
       loop {
@@ -39,7 +43,43 @@ pub fn Matching.add(edit self, choices: [List<RequestId>], lesson: Int) {
   fail Shortage { lessons: queue.map(mover => mover.lesson) }
 }
 
-// Frees the requests of the lessons from this position on.
-pub fn Matching.remove_from(edit self, first: Int) {
-  @holders.retain((_, lesson) => lesson < first)
+// Fails with the first Shortage.
+pub fn Matching.add_all(edit self, lessons: [List<RequestId>]) {
+  from lessons
+
+  for choices in lessons { @add(choices) }
+}
+
+// Moves the lessons so far to other requests, so that as many as possible of these others could
+// have one each, with the earlier ones first. The others aren't added.
+pub fn Matching.make_room_for(edit self, others: [List<RequestId>]) {
+  from others
+
+  count = @choices.size
+  for choices in others {
+    @add(choices) catch Shortage(_) {}  // There's no room to be made for this one.
+  }
+
+  @choices.truncate(count)
+  @holders.retain((_, lesson) => lesson < count)
+}
+
+// The request of each lesson that got one, in the lessons' order.
+pub fn Matching.requests(self) -> List<RequestId> {
+  var found = List<RequestId?>.filled(@choices.size, none)
+  for request, lesson in @holders { found[lesson] = request }
+  found.filter_map(request => request)
+}
+
+// Those of these lessons that compete for too few requests. There are none if each can have its
+// own.
+pub fn rivals<Id: Index>(lessons: [Id], choices: SideTable<Id, List<RequestId>>) -> List<Id> {
+  var matching = Matching(), found = List<Id>()
+  for id in lessons {
+    matching.add(choices[id]) catch shortage {
+      found.append(shortage.lessons.map(at => lessons[at]))
+    }
+  }
+
+  found
 }

@@ -1,7 +1,7 @@
 // The lessons in PLAN that have begun. They can't be undone, so the file has to allow them all.
 import ./changes { Loss }
 import ./input { Mistake }
-import ./matching { Matching }
+import ./matching { Matching, Shortage }
 import ./promises { Promise }
 import ./rules
 import ./week { RequestId, Week }
@@ -18,8 +18,8 @@ pub fn check(week: Week, promised: [Promise]) {
   // No lesson mends a rule that earlier ones have broken, so a binary search finds the first.
   at = List
     .filled_by(begun.size, last => last)
-    .partition_point(last => obstacle(week, begun[..=last], choices) is none)
-  loss = obstacle(week, begun[..=at], choices) else panic("the search stops at an obstacle")
+    .partition_point(last => obstacle(week, begun[..=last], choices[..=last]) is none)
+  loss = obstacle(week, begun[..=at], choices[..=at]) else panic("the search stops at an obstacle")
   fail Mistake {
     line: begun[at].line,
     message: "this lesson has begun, but it can't stay ({loss.words})",
@@ -29,13 +29,11 @@ pub fn check(week: Week, promised: [Promise]) {
 // Why these can't all stay, if they can't. `choices` has the requests that allow each of them.
 fn obstacle(week: Week, begun: [Promise], choices: [List<RequestId>]) -> Loss? {
   var matching = Matching()
-  for at in 0..begun.size {
-    matching.add(choices, at) catch _ { return :not_asked }
-  }
-
+  matching.add_all(choices) catch Shortage(_) { return :not_asked }
   if not begun.all(promise => promise.lesson.has_instructor(week)) { return :unavailable }
-  bookings = matching.holders.map((request, at) => {
-    begun[at].lesson.as_booking(request) else panic("the file has its people and places")
+  requests = matching.requests()
+  bookings = List.filled_by(begun.size, at => {
+    begun[at].lesson.as_booking(requests[at]) else panic("the file has its people and places")
   })
 
   in_order = bookings.sorted_by(each => (each.instructor, each.span.start))

@@ -1,7 +1,7 @@
 // The search's moves, for a week with pins.
 import random
 import ./draft { DayId, Draft, Order, cut_out }
-import ./matching { Matching }
+import ./matching
 import ./moves { Moves }
 import ./pinned { Pinned, can_take_both }
 import ./week { RequestId }
@@ -41,17 +41,9 @@ fn is_with_its_instructor(pinned: Pinned, draft: Draft, id: RequestId, day: DayI
   pin.instructor == draft.days[day].instructor
 }
 
-// If these can't each use a request of the file's, returns some that are one too many.
+// If these can't each use a request of the file's, returns those that compete.
 fn rivals(pinned: Pinned, ids: [RequestId]) -> List<RequestId> {
-  if not ids.any(id => pinned.is_pin(id)) { return [] }
-  var matching = Matching()
-  for id in ids {
-    matching.add(pinned.choices, Int(id)) catch shortage {
-      return shortage.lessons.map(number => RequestId(number))
-    }
-  }
-
-  []
+  if ids.any(id => pinned.is_pin(id)) { matching.rivals(ids, pinned.choices) } else { [] }
 }
 
 // Makes a move of the usual kind safe for pins: it also drops any lesson whose request is now

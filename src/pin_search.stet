@@ -56,7 +56,7 @@ fn best_possible(pinned: Pinned, open: [RequestId]) -> Score {
   firm = pinned.pins.map(pin => pin.request).filter(id => pinned.is_firm(id))
   var ceiling = Score { firm: firm.size, kept: firm.size + open.count(id => pinned.is_pin(id)) }
   for learner, ids in (firm + open).group_by(id => week.requests[id].learner) {
-    usable = Set.of(ids.flat_map(id => pinned.choices[Int(id)])).keys()
+    usable = Set.of(ids.flat_map(id => pinned.choices[id])).keys()
     minutes = min(usable.sum(id => Int(week.requests[id].length)), week.learners[learner].cap)
     ceiling.honored += pinned.honored(learner, minutes)
     ceiling.minutes += minutes

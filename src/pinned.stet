@@ -1,17 +1,19 @@
 // A week with its promises. Each promise that still suits the file becomes a pin: an extra request
 // that allows just that lesson. So the code that times and chains requests works on promises too.
 // The file's requests lose the times that have passed, so only a pin can be booked in the past.
-import ./matching { Matching }
+import ./matching
 import ./promises { Lesson, Promise }
 import ./week { Booking, Instructor, LearnerId, Request, RequestId, Week }
+
+// For each request, those of the file's that it may use up. Unless it's a pin, that's itself.
+pub type Choices = SideTable<RequestId, List<RequestId>>
 
 pub type Pinned {
   pub readonly week: Week,  // The file's requests come first, and then the pins.
   pub readonly first_pin: Int,
   pub readonly pins: List<Booking>,  // The one way to book each pin.
 
-  // For each request, those of the file's that it may use up. Unless it's a pin, that's itself.
-  pub readonly choices: List<List<RequestId>>,
+  pub readonly choices: Choices,
   pub readonly promised_minutes: SideTable<LearnerId, Int>,
   firm: Set<RequestId>,
 }
@@ -19,7 +21,8 @@ pub type Pinned {
 // The promises have to have passed `past.check`.
 pub fn Pinned.new(file: Week, promised: [Promise]) -> Pinned {
   var week = file.without_passed_times(), pins = List<Booking>()
-  var choices = List<List<RequestId>>.filled_by(file.requests.size, at => [RequestId(at)])
+  var choices = Choices.new()
+  for id: RequestId, _ in file.requests { choices.push([id]) }
   var promised_minutes = SideTable<LearnerId, Int>.filled(file.learners, 0)
   for promise in promised {
     lesson = promise.lesson
@@ -53,7 +56,7 @@ pub fn Pinned.as_pin(self, booking: Booking) -> Booking? {
   if @is_pin(booking.request) { return booking }
   @pins.first_where(pin => {
     pin == Booking { ..booking, request: pin.request }
-      and @choices[Int(pin.request)].has(booking.request)
+      and @choices[pin.request].has(booking.request)
   })
 }
 
@@ -118,7 +121,7 @@ pub fn Pinned.worth(self, id: RequestId) -> Worth {
   }
 }
 
-fn firm_pins(week: Week, pins: [Booking], choices: [List<RequestId>]) -> Set<RequestId> {
+fn firm_pins(week: Week, pins: [Booking], choices: Choices) -> Set<RequestId> {
   var at_fault = Set<RequestId>()
   for _, taken in pins.group_by(pin => pin.learner) {
     at_fault.extend(learner_faults(week, taken, choices))
@@ -137,23 +140,14 @@ fn firm_pins(week: Week, pins: [Booking], choices: [List<RequestId>]) -> Set<Req
 }
 
 // Those of one learner's pins that exceed their cap, clash, or compete for too few requests.
-fn learner_faults(week: Week, pins: [Booking], choices: [List<RequestId>]) -> List<RequestId> {
+fn learner_faults(week: Week, pins: [Booking], choices: Choices) -> List<RequestId> {
   if pins.sum(pin => pin.span.minutes()) > week.learners[pins[0].learner].cap {
     return pins.map(pin => pin.request)
   }
 
-  var faults = List<RequestId>(), matching = Matching()
-  for pin in pins {
-    if pins.any(other => other != pin and not can_take_both(week, pin, other)) {
-      faults.push(pin.request)
-    }
-
-    matching.add(choices, Int(pin.request)) catch shortage {
-      faults.append(shortage.lessons.map(number => RequestId(number)))
-    }
-  }
-
-  faults
+  clashing =
+    pins.filter(pin => pins.any(other => other != pin and not can_take_both(week, pin, other)))
+  clashing.map(pin => pin.request) + matching.rivals(pins.map(pin => pin.request), choices)
 }
 
 pub fn can_take_both(week: Week, a: Booking, b: Booking) -> Bool {
