@@ -8,9 +8,9 @@ import ./week { RequestId, Week }
 
 // Fails with an `input.Mistake` for the first that can't stay along with those before it. They're
 // taken by start time, and ties in PLAN's order.
-pub fn check(week: Week, promised: [Promise]) {
+pub fn refuse_unless_all_can_stay(week: Week, promised: [Promise]) {
   begun = promised
-    .filter(promise => promise.lesson.span.start < week.from)
+    .filter(promise => week.has_begun(promise.lesson.span))
     .sorted_by(promise => promise.lesson.span.start)
   choices = begun.map(promise => promise.lesson.requests_allowing(week))
   if obstacle(week, begun, choices) is none { return }

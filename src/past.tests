@@ -9,13 +9,13 @@ test "the first begun lesson that can't stay is reported, and a sound past never
     for replan in [edited.tiny(seed, 12), edited.ordinary(seed)] {
       week = drawn.under_way(replan.week, seed)
       (at, reason) = replan_model.cannot_stay(week, replan.promised).first() else {
-        check(week, replan.promised)
+        refuse_unless_all_can_stay(week, replan.promised)
         outcomes.increment("accepted")
         continue
       }
 
       line = replan.promised[at].line
-      expect check(week, replan.promised) fails Mistake {
+      expect refuse_unless_all_can_stay(week, replan.promised) fails Mistake {
         line,
         message: "this lesson has begun, but it can't stay ({reason})",
       }

@@ -18,7 +18,7 @@ pub type Pinned {
   firm: Set<RequestId>,
 }
 
-// The promises have to have passed `past.check`.
+// The promises have to have passed `past.refuse_unless_all_can_stay`.
 pub fn Pinned.new(file: Week, promised: [Promise]) -> Pinned {
   var week = file.without_passed_times(), pins = List<Booking>()
   var choices = Choices.new()
@@ -43,7 +43,7 @@ pub fn Pinned.new(file: Week, promised: [Promise]) -> Pinned {
   }
 
   var firm = firm_pins(week, pins, choices)
-  firm.extend(pins.filter(pin => week.has_begun(pin)).map(pin => pin.request))
+  firm.extend(pins.filter(pin => week.has_begun(pin.span)).map(pin => pin.request))
   Pinned { week, first_pin: file.requests.size, pins, choices, promised_minutes, firm }
 }
 
@@ -64,7 +64,9 @@ pub fn Pinned.as_pin(self, booking: Booking) -> Booking? {
 // instructor's day breaks a rule.
 pub fn Pinned.is_firm(self, id: RequestId) -> Bool { @firm.has(id) }
 
-fn Pinned.has_begun(self, id: RequestId) -> Bool { @pin(id) is some(pin) and @week.has_begun(pin) }
+fn Pinned.has_begun(self, id: RequestId) -> Bool {
+  @pin(id) is some(pin) and @week.has_begun(pin.span)
+}
 
 // The best chain for each instructor. `bookings` is in order of instructor, and then of time.
 pub fn Pinned.best_chains(self, bookings: [Booking]) -> List<Booking> {

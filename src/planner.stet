@@ -90,10 +90,11 @@ pub fn replan(week: Week, promised: [Promise], tries: Int) -> Plan {
   claim if succeeds { takes_nothing_from_past(week, promised, result.bookings) }
 
   if promised.is_empty() { return plan(week, tries) }
-  past.check(week, promised)
+  past.refuse_unless_all_can_stay(week, promised)
   checked(week, promised, fill(week, keeping.best_bookings(week, promised, tries)))
 }
 
+// Stops the program if a bug has made a plan that mustn't be printed.
 fn checked(week: Week, promised: [Promise], take planned: Plan) -> Plan {
   proved require has_true_reasons(week, planned)
   claim rules.are_kept(week, result.bookings) and rules.are_in_order(result.bookings)
@@ -105,8 +106,14 @@ fn checked(week: Week, promised: [Promise], take planned: Plan) -> Plan {
 
   if not rules.check(week, planned.bookings) { panic("the planned schedule breaks a rule") }
   if not check_requests(week, planned) { panic("the plan loses or repeats a request") }
-  if not check_past(week, promised, planned.bookings) { panic("the plan changes the past") }
-  if not check_begun(week, promised, planned.bookings) { panic("the plan loses a begun lesson") }
+  if not check_nothing_added_to_past(week, promised, planned.bookings) {
+    panic("the plan changes the past")
+  }
+
+  if not check_nothing_taken_from_past(week, promised, planned.bookings) {
+    panic("the plan loses a begun lesson")
+  }
+
   prove every each in planned.left_out {
     reasons.has_no_room(week, planned.bookings, each.request)
   } by {
@@ -126,11 +133,11 @@ fn check_requests(week: Week, planned: Plan) -> Bool {
   named.sorted() == requested
 }
 
-fn check_past(week: Week, promised: [Promise], bookings: [Booking]) -> Bool {
+fn check_nothing_added_to_past(week: Week, promised: [Promise], bookings: [Booking]) -> Bool {
   claim result == adds_nothing_to_past(week, promised, bookings)
 
   for booking in bookings {
-    if not week.has_begun(booking) { continue }
+    if not week.has_begun(booking.span) { continue }
     lesson = promises.lesson_of(week, booking)
     if not promised.any(promise => promise.lesson == lesson) { return false }
   }
@@ -138,12 +145,12 @@ fn check_past(week: Week, promised: [Promise], bookings: [Booking]) -> Bool {
   true
 }
 
-fn check_begun(week: Week, promised: [Promise], bookings: [Booking]) -> Bool {
+fn check_nothing_taken_from_past(week: Week, promised: [Promise], bookings: [Booking]) -> Bool {
   proved require rules.are_kept(week, bookings)
   claim result == takes_nothing_from_past(week, promised, bookings)
 
   for promise in promised {
-    if promise.lesson.span.start >= week.from { continue }
+    if not week.has_begun(promise.lesson.span) { continue }
     if not bookings.any(each => promises.lesson_of(week, each) == promise.lesson) { return false }
   }
 

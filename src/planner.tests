@@ -70,10 +70,14 @@ test "the past has to be the promises that have begun, in every part" {
   bookings = [booking(week, 0, "Ann | Mon 09:00-10:00 | Mill | Park")]
   text = "Ann, Mon:\n09:00-10:00  Bo  manual  Mill -> Park\nBooked 1 of 1 lesson, 1h of 1h."
   later = Week { ..week, from: 9 * 60 + 1 }
-  expect check_past(Week { ..week, from: 9 * 60 }, [], bookings)
-  expect check_past(later, plan_file.parse(week, text), bookings)
-  expect check_begun(Week { ..week, from: 9 * 60 }, plan_file.parse(week, text), [])
-  expect check_begun(later, plan_file.parse(week, text), bookings)
+  expect check_nothing_added_to_past(Week { ..week, from: 9 * 60 }, [], bookings)
+  expect check_nothing_added_to_past(later, plan_file.parse(week, text), bookings)
+  expect check_nothing_taken_from_past(
+    Week { ..week, from: 9 * 60 },
+    plan_file.parse(week, text),
+    [],
+  )
+  expect check_nothing_taken_from_past(later, plan_file.parse(week, text), bookings)
   (before, after) = each(
     ("Ann", "Raj"),
     ("Mon", "Tue"),
@@ -84,8 +88,8 @@ test "the past has to be the promises that have begun, in every part" {
     ("Park", "Mill"),
   )
   other = plan_file.parse(week, text.replace(before, after))
-  expect not check_past(later, other, bookings)
-  expect not check_begun(Week { ..week, from: 2 * 24 * 60 }, other, bookings)
+  expect not check_nothing_added_to_past(later, other, bookings)
+  expect not check_nothing_taken_from_past(Week { ..week, from: 2 * 24 * 60 }, other, bookings)
 }
 
 // Checks a plan against the model: its bookings, its reasons, and that it covers each request once.

@@ -45,7 +45,7 @@ pub data Booking {
   dropoff: PlaceId,
 }
 
-pub fn Week.has_begun(self, booking: Booking) -> Bool { booking.span.start < @from }
+pub fn Week.has_begun(self, lesson: Span) -> Bool { lesson.start < @from }
 
 // The week for a search, in which each request has only what's left of its times.
 pub fn Week.without_passed_times(self) -> Week {
