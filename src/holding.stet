@@ -1,7 +1,9 @@
 // Replans without a search, one lesson at a time. The bookings here are for a Pinned's week.
 import ./diaries { Diaries }
 import ./matching { Matching }
-import ./pinned { Pinned, can_link, can_take_both, overworking }
+import ./pin_chains
+import ./pin_faults { overworking }
+import ./pinned { Pinned }
 import ./times { Span }
 import ./week { Booking, LearnerId, RequestId }
 
@@ -12,13 +14,13 @@ pub fn first_schedule(pinned: Pinned) -> List<Booking> {
   held.add_unchained_pins()
   for diary in copy held.diaries.by_instructor.items {
     for at in 1..diary.size {
-      if not can_link(pinned.week, diary[at - 1], diary[at]) {
+      if not pinned.week.can_link(diary[at - 1], diary[at]) {
         held.bridge(diary[at - 1], diary[at])
       }
     }
   }
 
-  pinned.best_chains(held.diaries.bookings())
+  pin_chains.best_chains(pinned, held.diaries.bookings())
 }
 
 // Adds whatever still fits: first pins, then lessons for displaced learners, and then any others.
@@ -73,7 +75,7 @@ fn Held.has_room_for(self, booking: Booking) -> Bool {
   minutes = taken.sum(each => each.span.minutes()) + booking.span.minutes()
   diary = (taught + [booking]).sorted_by(each => each.span.start)
   minutes <= week.learners[booking.learner].cap
-    and taken.all(other => can_take_both(week, booking, other))
+    and taken.all(other => week.can_take_both(booking, other))
     and taught.all(other => other.span.overlap(booking.span) is none)
     and overworking(week.instructors[booking.instructor], diary).is_empty()
 }

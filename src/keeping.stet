@@ -2,6 +2,8 @@
 import ./changes
 import ./holding
 import ./matching { Matching }
+import ./pin_chains
+import ./pin_score
 import ./pin_search
 import ./pinned { Pinned }
 import ./promises { Promise }
@@ -14,9 +16,9 @@ pub fn best_bookings(week: Week, promised: [Promise], tries: Int) -> List<Bookin
   var best = holding.topped_up(pinned, first)
   if tries > 0 {
     // The search takes each day by itself, so it can break a chain that runs from day to day.
-    found = pinned.best_chains(pin_search.improved(pinned, first, tries))
+    found = pin_chains.best_chains(pinned, pin_search.improved(pinned, first, tries))
     searched = holding.topped_up(pinned, found)
-    if pinned.score(searched) > pinned.score(best) { best = searched }
+    if pin_score.score(pinned, searched) > pin_score.score(pinned, best) { best = searched }
   }
 
   with_requests(week, promised, pinned, best)

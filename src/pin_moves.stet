@@ -3,7 +3,7 @@ import random
 import ./draft { DayId, Draft, Order, cut_out }
 import ./matching
 import ./moves { Moves }
-import ./pinned { Pinned, can_take_both }
+import ./pinned { Pinned }
 import ./week { RequestId }
 
 // Leaves out the moves that the firm pins rule out, which after a small edit is nearly all of them.
@@ -68,7 +68,7 @@ pub fn adapted(
   if pinned.pin(added) is some(pin) {
     for id in moves.staying(draft, orders, learner) {
       other = pinned.pin(id) else continue
-      if not can_take_both(pinned.week, pin, other) { orders = moves.without(draft, orders, id) }
+      if not pinned.week.can_take_both(pin, other) { orders = moves.without(draft, orders, id) }
     }
   }
 

@@ -1,5 +1,6 @@
 import ./edited
 import ./holding
+import ./pin_chains
 import ./rules
 
 test "after any moves, the best chains keep every rule, and no request is used twice" (seed: u32) {
@@ -12,7 +13,7 @@ test "after any moves, the best chains keep every rule, and no request is used t
     proposed = open.propose(pinned.week, draft, edit rng)
     orders = adapted(pinned, draft, proposed, edit rng) else continue
     _ = draft.reorder(pinned.week, orders, edit rng)
-    bookings = draft.days.flat_map(day => pinned.best_chain(day.lessons))
+    bookings = draft.days.flat_map(day => pin_chains.best_chain(pinned, day.lessons))
     expect rules.check(pinned.week, bookings)
     expect bookings.all(each => (pinned.pin(each.request) else each) == each)
     expect rivals(pinned, bookings.map(each => each.request)).is_empty()

@@ -3,8 +3,10 @@
 import random
 import ./draft { DayId, Draft, Order }
 import ./moves { Moves }
+import ./pin_chains
 import ./pin_moves
-import ./pinned { Pinned, Score }
+import ./pin_score { Score }
+import ./pinned { Pinned }
 import ./search
 import ./week { Booking, LearnerId, RequestId }
 
@@ -43,8 +45,8 @@ pub fn improved(pinned: Pinned, first: [Booking], fresh_tries: Int) -> List<Book
       found = run.best_chains.items.flat_map(chain => chain)
     }
 
-    if pinned.score(found) > pinned.score(best) { best = found }
-    if pinned.score(best) == ceiling { break }
+    if pin_score.score(pinned, found) > pin_score.score(pinned, best) { best = found }
+    if pin_score.score(pinned, best) == ceiling { break }
   }
 
   best
@@ -58,7 +60,7 @@ fn best_possible(pinned: Pinned, open: [RequestId]) -> Score {
   for learner, ids in (firm + open).group_by(id => week.requests[id].learner) {
     usable = Set.of(ids.flat_map(id => pinned.choices[id])).keys()
     minutes = min(usable.sum(id => Int(week.requests[id].length)), week.learners[learner].cap)
-    ceiling.honored += pinned.honored(learner, minutes)
+    ceiling.honored += pin_score.honored(pinned, learner, minutes)
     ceiling.minutes += minutes
   }
 
@@ -101,7 +103,7 @@ fn Run.new(pinned: Pinned, aim: Aim, bookings: [Booking]) -> Run {
     minutes_by_learner[booking.learner] += booking.span.minutes()
   }
 
-  score = pinned.score(bookings)
+  score = pin_score.score(pinned, bookings)
   Run {
     pinned,
     aim,
@@ -181,7 +183,8 @@ fn Run.gain(self, orders: [Order], unit: F64, penalty: F64) -> F64 {
     added
       .map((learner, minutes) => {
         had = @draft.booked_for(learner).sum(id => Int(week.requests[id].length))
-        @pinned.honored(learner, had + minutes) - @pinned.honored(learner, had)
+        pin_score.honored(@pinned, learner, had + minutes)
+          - pin_score.honored(@pinned, learner, had)
       })
       .sum()
   )
@@ -209,19 +212,20 @@ fn Run.attempt(edit self, orders: [Order], is_welcome: Bool, edit rng: random.Rn
 // Call this after a day's lessons change.
 fn Run.recount(edit self, day: DayId) {
   for booking in replace(edit @chains[day], []) { @count(booking, -1) }
-  chain = @pinned.best_chain(@draft.days[day].lessons)
+  chain = pin_chains.best_chain(@pinned, @draft.days[day].lessons)
   for booking in chain { @count(booking, 1) }
   @chains[day] = chain
 }
 
 // `sign` is 1 for a lesson that joins the schedule, and -1 for one that leaves it.
 fn Run.count(edit self, booking: Booking, sign: Int) {
-  worth = @pinned.worth(booking.request)
+  worth = pin_score.worth(@pinned, booking.request)
   had = @minutes_by_learner[booking.learner]
   has = had + sign * worth.minutes
   @minutes_by_learner[booking.learner] = has
   @score.firm += sign * worth.firm
-  @score.kept += sign * worth.pins
-  @score.honored += @pinned.honored(booking.learner, has) - @pinned.honored(booking.learner, had)
+  @score.kept += sign * worth.kept
+  @score.honored += pin_score.honored(@pinned, booking.learner, has)
+    - pin_score.honored(@pinned, booking.learner, had)
   @score.minutes += sign * worth.minutes
 }

@@ -61,6 +61,10 @@ pub fn Week.can_follow(self, first: Booking, second: Booking) -> Bool {
   first.span.end + @travel_between(first.dropoff, second.pickup) <= second.span.start
 }
 
+pub fn Week.can_take_both(self, a: Booking, b: Booking) -> Bool {
+  @can_follow(a, b) or @can_follow(b, a)
+}
+
 // The shortest gap over midnight that lets an instructor start the new day somewhere else.
 pub fn Week.night_length(self, instructor: Instructor) -> Int {
   max(instructor.breaks.length, @travel)
@@ -69,6 +73,12 @@ pub fn Week.night_length(self, instructor: Instructor) -> Int {
 // Whether these two lessons, one after the other, have to meet at the same place.
 pub fn Week.is_one_chain(self, instructor: Instructor, first: Span, second: Span) -> Bool {
   first.day() == second.day() or second.start - first.end < @night_length(instructor)
+}
+
+// Whether the chain lets an instructor go straight from one of these lessons to the other.
+pub fn Week.can_link(self, first: Booking, second: Booking) -> Bool {
+  first.dropoff == second.pickup
+    or not @is_one_chain(@instructors[first.instructor], first.span, second.span)
 }
 
 pub fn Week.travel_between(self, from: PlaceId, to: PlaceId) -> Int {
