@@ -11,6 +11,10 @@ import ./week { Booking, InstructorId, PlaceId, RequestId, Week }
 // In `plan_text`, each row has a heading of its own.
 pub data Replan { week: Week, promised: List<Promise>, plan_text: Text }
 
+// The line of `plan_text` that has the row of `promised[at]`. This doesn't ask the program's
+// reader.
+pub fn row_line(at: Int) -> Int { 2 * at + 2 }
+
 pub fn tiny(seed: Int, request_count: Size) -> Replan {
   of(drawn.tiny_week(seed, request_count, day: seed % 6), seed)
 }

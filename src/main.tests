@@ -4,13 +4,42 @@ import ./drawn
 import ./edited { Replan }
 import ./printed
 import ./replan_model
-import ./samples { learner_blocks, lesson_blocks }
+import ./samples { learner_blocks, lesson_blocks, morning, week_text }
 import ./week { Week }
 import ./written
 
-// Runs a test's commands on a machine that has a file called "week".
-fn with_week(contents: Str, scene: fn()) {
-  scenarios.run(main, autostart: false, files: [("week", contents)], scene)
+// Runs a test's commands on a machine that has a file called "week", and perhaps "plan.txt".
+pub fn with_files(week: Str, plan: Str? = none, scene: fn()) {
+  var files: List<(Str, [u8])> = [("week", week)]
+  if plan is some(text) { files.push(("plan.txt", text)) }
+  scenarios.run(main, autostart: false, files: files, scene)
+}
+
+// The contents of FILE and of any PLAN, and the rest of the command line.
+pub data Command { week: Text, plan: Text? = none, options: Text = "" }
+
+fn Command.line(self, week_name: Str = "week", plan_name: Str = "plan.txt") -> Text {
+  keep = if @plan is none { "" } else { "--keep {plan_name}" }
+  "{week_name} {keep} {@options}"
+}
+
+// Also tries each file as standard input.
+pub fn expect_output(command: Command, stdout: Str) {
+  with_files(command.week, command.plan, () => {
+    expected = CommandResult { stdout }
+    expect run_command(command.line()) == expected
+    expect run_command(command.line(week_name: "-"), input: command.week) == expected
+    if command.plan is some(plan) {
+      expect run_command(command.line(plan_name: "-"), input: plan) == expected
+    }
+  })
+}
+
+pub fn expect_mistake(command: Command, message: Str) {
+  with_files(command.week, command.plan, () => {
+    expect run_command(command.line())
+      == CommandResult { exit_code: 1, stderr: "lessons: {message}\n" }
+  })
 }
 
 const two_requests = """
@@ -44,7 +73,7 @@ test "a week is planned from a file or standard input" with scenarios {
     Booked 1 of 2 lessons, 1h of 2h.
 
     """
-  with_week(two_requests, () => {
+  with_files(two_requests, () => {
     expect run_command("week") == CommandResult { stdout }
     expect run_command("-", input: two_requests) == CommandResult { stdout }
     expect run_command("-", input: "")
@@ -55,7 +84,7 @@ test "a week is planned from a file or standard input" with scenarios {
 // Takes a week from the file's text to the printed text, and holds that against the rules.
 fn expect_sound_output(week: Week, seed: Int, effort: Int) {
   file = written.file(week, seed, lists_places: seed % 2 == 1)
-  with_week(file.text, () => {
+  with_files(file.text, () => {
     run = run_command("week --effort {effort}")
     expect run.exit_code == 0 and run.stderr == ""
     printed.expect_sound(file.meaning, run.stdout)
@@ -74,33 +103,20 @@ test "what's printed after a search is sound too" (seed: u32) with scenarios {
 }
 
 test "a mistake in the file is reported with its line, and nothing is planned" with scenarios {
-  with_week("\nlesson \u{1b}Bo", () => {
-    expect run_command("week") == CommandResult {
-      exit_code: 1,
-      stderr: `lessons: line 2: there's no learner called "\x1bBo"` + "\n",
-    }
-  })
+  week = "\nlesson \u{1b}Bo"
+  expect_mistake(Command { week }, `line 2: there's no learner called "\x1bBo"`)
 }
 
 const school = "school\nbreak 30m after 3h\n"
 const people = "instructor Ann\nmanual Mon 09:00-12:00\nlearner Bea\ncap 2h\nlearner Carl\ncap 2h\n"
-
-fn expect_plan(contents: Str, stdout: Str) {
-  with_week(contents, () => { expect run_command("week") == CommandResult { stdout } })
-}
-
-fn expect_mistake(contents: Str, message: Str) {
-  with_week(contents, () => {
-    expect run_command("week") == CommandResult { exit_code: 1, stderr: "lessons: {message}\n" }
-  })
-}
 
 test "two addresses in quotes don't chain at the name of their town" with scenarios {
   lessons = lesson_blocks([
     `Bea | 1h30m | manual | Mon 09:00-10:30 | "12 Elm Road, Leeds" | "12 Elm Road, Leeds"`,
     `Carl | 1h | manual | Mon 10:30-11:30 | "9 Oak Close, Leeds" | "9 Oak Close, Leeds"`,
   ])
-  expect_plan(school + people + lessons, """
+  week = school + people + lessons
+  expect_output(Command { week }, """
     Ann, Monday: 1h30m
       09:00-10:30  Bea  manual  12 Elm Road, Leeds -> 12 Elm Road, Leeds
 
@@ -117,7 +133,8 @@ test "quotes of either kind aren't part of a place's name" with scenarios {
     `Bea | 1h | manual | Mon 09:00-10:00 | Mill | Station, “12 Elm Road, Leeds”`,
     `Carl | 1h | manual | Mon 10:00-11:00 | "12 elm road, leeds" , Park | "mill"`,
   ])
-  expect_plan(school + people + lessons, """
+  week = school + people + lessons
+  expect_output(Command { week }, """
     Ann, Monday: 2h
       09:00-10:00  Bea   manual  Mill -> 12 Elm Road, Leeds
       10:00-11:00  Carl  manual  12 Elm Road, Leeds -> Mill
@@ -133,7 +150,8 @@ test "an address with just one of its quotes is refused" with scenarios {
     (`Mill | 12 Elm Road, Leeds"`, `line 14: "dropoff" has a quote that doesn't start an item`),
   )
   lessons = lesson_blocks(["Bea | 1h | manual | Mon 09:00-10:00 | {places}"])
-  expect_mistake(school + people + lessons, message)
+  week = school + people + lessons
+  expect_mistake(Command { week }, message)
 }
 
 test "a place that isn't on the school's list is refused" with scenarios {
@@ -144,18 +162,14 @@ test "a place that isn't on the school's list is refused" with scenarios {
     ("Leeds", "Leeds"),
   )
   lessons = lesson_blocks(["Bea | 1h | manual | Mon 09:00-10:00 | {pickup} | Mill"])
-  expect_mistake(
-    listing + people + lessons,
-    "line 14: \"{unknown}\" isn't one of the school's places",
-  )
+  week = listing + people + lessons
+  expect_mistake(Command { week }, "line 14: \"{unknown}\" isn't one of the school's places")
 }
 
 test "that holds for a lesson that can't be booked, and for a list that comes last" with scenarios {
   lessons = lesson_blocks(["Bea | 1h | automatic | Mon 09:00-10:00 | Mill | Mill, Staton"])
-  expect_mistake(
-    people + lessons + school + "places Mill, Station",
-    `line 12: "Staton" isn't one of the school's places`,
-  )
+  week = people + lessons + school + "places Mill, Station"
+  expect_mistake(Command { week }, `line 12: "Staton" isn't one of the school's places`)
 }
 
 test "a place is printed as the school's list first spells it" with scenarios {
@@ -167,7 +181,8 @@ test "a place is printed as the school's list first spells it" with scenarios {
     places Station, "12 Elm Road, Leeds"
     places Mill, Park, station
     """
-  expect_plan(people + lessons + school + list, """
+  week = people + lessons + school + list
+  expect_output(Command { week }, """
     Ann, Monday: 2h
       09:00-10:00  Bea   manual  12 Elm Road, Leeds -> Station
       10:00-11:00  Carl  manual  Station -> Mill
@@ -184,11 +199,12 @@ test "a trainee isn't booked to teach herself" with scenarios {
     (people + trainee, `line 9: "ann" is already on line 3`),
     (trainee + people, `line 5: "Ann" is already on line 3`),
   )
-  expect_mistake(school + entries + lessons, message)
+  week = school + entries + lessons
+  expect_mistake(Command { week }, message)
 }
 
 test "a missing file or a wrong command line exits with 2" with scenarios {
-  with_week("", () => {
+  with_files("", () => {
     expect run_command("x")
       == CommandResult { exit_code: 2, stderr: "lessons: \"x\": no such file or folder\n" }
     expect run_command("").exit_code == 2
@@ -198,30 +214,11 @@ test "a missing file or a wrong command line exits with 2" with scenarios {
 }
 
 test "a reader that goes away ends the tool with 141" with scenarios {
-  with_week("", () => {
+  with_files("", () => {
     process = start_command("week")
     process.close_output()
     expect process.wait_for_exit(1m) == 141
   })
-}
-
-fn with_plan(week: Str, plan: Str, scene: fn()) {
-  scenarios.run(main, autostart: false, files: [("week", week), ("plan.txt", plan)], scene)
-}
-
-fn expect_replan(week: Str, plan: Str, stdout: Str) {
-  with_plan(week, plan, () => {
-    expect run_command("week --keep plan.txt") == CommandResult { stdout }
-    expect run_command("week --keep -", input: plan) == CommandResult { stdout }
-    expect run_command("- --keep plan.txt", input: week) == CommandResult { stdout }
-  })
-}
-
-// Ann's Monday morning, with these learners and lessons.
-fn morning(learners: [Str], lessons: [Str], hours: Str = "Mon 09:00-12:00") -> Text {
-  "school\nbreak 30m after 4h\ninstructor Ann\nmanual {hours}\n"
-    + learner_blocks(learners, "2h")
-    + lesson_blocks(lessons)
 }
 
 test "a promise isn't moved to book more time" with scenarios {
@@ -233,9 +230,9 @@ test "a promise isn't moved to book more time" with scenarios {
     ],
   )
   day = "Ann, Monday: 1h\n  10:00-11:00  Bea  manual  Mill -> Mill\n\n"
-  expect_replan(
-    week,
-    day + "Booked 1 of 1 lesson, 1h of 1h.\n",
+  plan = day + "Booked 1 of 1 lesson, 1h of 1h.\n"
+  expect_output(
+    Command { week, plan },
     day + """
       Not booked
         Carl, 2h manual (line 9): every suitable instructor is booked at its times
@@ -252,7 +249,7 @@ test "rows that were added by hand are promises too" with scenarios {
     `Bea | 1h | manual | Mon 09:00-12:00, Tue 09:00-13:00 | "12 Elm Road, Leeds" | "12 Elm Road, Leeds"`,
     `Carl | 1h | manual | Tue 09:00-13:00 | "12 Elm Road, Leeds", Mill | Mill, Park`,
   ]
-  week = morning(["Bea", "Carl"], lessons, "Mon 09:00-12:00, Tue 09:00-13:00")
+  week = week_text(["Ann | Mon 09:00-12:00, Tue 09:00-13:00"], ["Bea", "Carl"], lessons)
   plan = """
     Ann Price, Monday: 1h
 
@@ -263,7 +260,7 @@ test "rows that were added by hand are promises too" with scenarios {
     Booked 2 of 2 lessons, 2h of 2h.
 
     """
-  expect_replan(week.replace("Ann", "Ann Price"), plan, """
+  expect_output(Command { week: week.replace("Ann", "Ann Price"), plan }, """
     Ann Price, Monday: no lessons
 
     Ann Price, Tuesday: 2h
@@ -285,10 +282,7 @@ test "a mistake in PLAN is reported with its name and line" with scenarios {
       `line 2: expected a lesson such as "09:00-10:00  Bea  manual  Mill -> Park", but found "10:00  Bea  manual  Mill -> Mill"`,
     ),
   )
-  with_plan(two_requests, plan, () => {
-    expect run_command("week --keep plan.txt")
-      == CommandResult { exit_code: 1, stderr: "lessons: plan.txt: {message}\n" }
-  })
+  expect_mistake(Command { week: two_requests, plan }, "plan.txt: {message}")
 }
 
 test "a PLAN that can't be read, or two files from standard input, exit with 2" with scenarios {
@@ -296,7 +290,7 @@ test "a PLAN that can't be read, or two files from standard input, exit with 2" 
     ("week --keep x", `"x": no such file or folder`),
     ("- --keep -", "FILE and PLAN can't both be standard input"),
   )
-  with_week(two_requests, () => {
+  with_files(two_requests, () => {
     expect run_command(command) == CommandResult { exit_code: 2, stderr: "lessons: {message}\n" }
   })
 }
@@ -304,7 +298,7 @@ test "a PLAN that can't be read, or two files from standard input, exit with 2" 
 // Also hands the new plan back, when every one of its lessons has to be kept.
 fn expect_sound_replan(replan: Replan, seed: Int, options: Str = "") {
   file = written.file(replan.week, seed)
-  with_plan(file.text, replan.plan_text, () => {
+  with_files(file.text, replan.plan_text, () => {
     first = run_command("week --keep plan.txt --effort {seed % 2} {options}")
     expect first.exit_code == 0 and first.stderr == ""
     printed.expect_sound_replan(file.meaning, replan.plan_text, first.stdout)
@@ -359,7 +353,7 @@ test "a waiting lesson bridges a cancellation" with scenarios {
     Booked 3 of 4 lessons, 3h of 4h.
 
     """
-  expect_replan(week, plan, """
+  expect_output(Command { week, plan }, """
     Ann, Monday: 3h
       09:00-10:00  Bea  manual  Mill -> Park
       10:00-11:00  Dee  manual  Park -> Pier
@@ -381,11 +375,8 @@ test "a displaced learner comes before a newcomer" with scenarios {
     "Bea | 1h | manual | Mon 09:00-10:00 | Mill | Park",
     "Carl | 1h | manual | Mon 09:00-12:00 | Park | Pier",
   ]
-  week = morning(
-    ["Bea", "Carl", "Dee"],
-    lessons,
-    "Tue 09:00-10:00\ninstructor Raj\nmanual Mon 09:00-12:00",
-  )
+  week =
+    week_text(["Ann | Tue 09:00-10:00", "Raj | Mon 09:00-12:00"], ["Bea", "Carl", "Dee"], lessons)
   plan = """
     Ann, Monday: 1h
       09:00-10:00  Bea  manual  Mill -> Park
@@ -398,7 +389,7 @@ test "a displaced learner comes before a newcomer" with scenarios {
     Booked 2 of 2 lessons, 2h of 2h.
 
     """
-  expect_replan(week, plan, """
+  expect_output(Command { week, plan }, """
     Ann, Tuesday: no lessons
 
     Raj, Monday: 2h
@@ -427,7 +418,8 @@ test "with no bridge, as few promises as possible change" with scenarios {
       "Ed | 1h | manual | Mon 11:00-12:00 | Pier | Mill",
     ],
   )
-  expect_replan(week, chain_of_three + "Booked 3 of 3 lessons, 3h of 3h.\n", """
+  plan = chain_of_three + "Booked 3 of 3 lessons, 3h of 3h.\n"
+  expect_output(Command { week, plan }, """
     Ann, Monday: 2h
       09:00-10:00  Bea      manual  Mill -> Pier
       10:00-11:00  (break)
@@ -464,7 +456,8 @@ test "under a lower cap, the longer promise is kept" with scenarios {
     Kept 1 of 2 promised lessons.
 
     """
-  expect_replan(morning(["Bea"], lessons, "Mon 09:00-12:00, Tue 09:00-12:00"), plan, """
+  week = week_text(["Ann | Mon 09:00-12:00, Tue 09:00-12:00"], ["Bea"], lessons)
+  expect_output(Command { week, plan }, """
     Ann, Monday: no lessons
 
     Ann, Tuesday: 1h30m
@@ -495,7 +488,7 @@ test "a --from that isn't one day and one time exits with 2" with scenarios {
     "Wed 09:00, Thu 09:00",
   )
   stderr = "lessons: --from needs a day and a time such as \"Thu 08:00\", but got \"{time}\"\n"
-  with_week(two_requests, () => {
+  with_files(two_requests, () => {
     expect run_command("week --from '{time}'") == CommandResult { exit_code: 2, stderr }
   })
 }
@@ -503,7 +496,7 @@ test "a --from that isn't one day and one time exits with 2" with scenarios {
 test "so does one without its quotes, and the message still names --from" with scenarios {
   stderr = `lessons: --from needs a day and a time such as "Thu 08:00", but got "Thu"` + "\n"
   command = each("week --from Thu 08:00", "--from Thu 08:00 week", "week --from=Thu 08:00")
-  with_week(two_requests, () => {
+  with_files(two_requests, () => {
     expect run_command(command) == CommandResult { exit_code: 2, stderr }
     expect run_command("week week --from 'Thu 08:00'").stderr.contains("too many arguments")
   })
@@ -530,26 +523,20 @@ test "a lesson may start at the --from time, but no earlier" with scenarios {
     Booked 1 of 4 lessons, 1h of 4h.
 
     """
-  week = morning(["Bea", "Carl", "Dee", "Ed"], lessons, "Mon 09:00-13:00, Wed 09:00-13:00")
-  with_week(week, () => {
-    expect run_command("week --from 'Wed 12:00'") == CommandResult { stdout }
-  })
+  week =
+    week_text(["Ann | Mon 09:00-13:00, Wed 09:00-13:00"], ["Bea", "Carl", "Dee", "Ed"], lessons)
+  expect_output(Command { week, options: "--from 'Wed 12:00'" }, stdout)
 }
 
-fn expect_replan_from(time: Str, week: Str, plan: Str, stdout: Str) {
-  with_plan(week, plan, () => {
-    command = "week --keep plan.txt --from '{time}'"
-    expect run_command(command) == CommandResult { stdout }
-    expect run_command("{command} --effort 0") == CommandResult { stdout }
-  })
-}
+// The test runs at the default effort, and again with no search.
+fn from_at_two_efforts(time: Str) -> Text { "--from '{time}' {each("", "--effort 0")}" }
 
 test "an absent instructor's learners aren't moved to earlier in the week" with scenarios {
   lessons = [
     "Bea | 1h | manual | Mon 09:00-11:00, Thu 09:00-11:00, Fri 09:00-11:00 | Mill | Mill",
     "Carl | 1h | manual | Mon 09:00-11:00, Thu 09:00-11:00 | Mill | Mill",
   ]
-  week = morning(["Bea", "Carl"], lessons, "Mon 09:00-11:00, Fri 09:00-10:00")
+  week = week_text(["Ann | Mon 09:00-11:00, Fri 09:00-10:00"], ["Bea", "Carl"], lessons)
   plan = """
     Ann, Monday: no lessons
 
@@ -562,7 +549,8 @@ test "an absent instructor's learners aren't moved to earlier in the week" with 
     Booked 2 of 2 lessons, 2h of 2h.
 
     """
-  expect_replan_from("thursday 8:00", week, plan, """
+  options = from_at_two_efforts("thursday 8:00")
+  expect_output(Command { week, plan, options }, """
     Ann, Monday: no lessons
 
     Ann, Friday: 1h
@@ -589,9 +577,10 @@ test "a cancellation is bridged from a lesson that's in progress" with scenarios
     "Ed | 1h | manual | Wed 09:00-12:00 | Pier | Mill",
     "Fay | 1h | manual | Wed 09:00-10:00 | Mill | Mill",
   ]
-  week = morning(["Bea", "Carl", "Dee", "Ed", "Fay"], lessons, "Wed 09:00-12:00")
+  week = week_text(["Ann | Wed 09:00-12:00"], ["Bea", "Carl", "Dee", "Ed", "Fay"], lessons)
   plan = chain_of_three.replace("Monday", "Wednesday") + "Booked 3 of 5 lessons, 3h of 5h.\n"
-  expect_replan_from("Wed 09:30", week, plan, """
+  options = from_at_two_efforts("Wed 09:30")
+  expect_output(Command { week, plan, options }, """
     Ann, Wednesday: 3h
       09:00-10:00  Bea  manual  Mill -> Park
       10:00-11:00  Dee  manual  Park -> Pier
@@ -616,7 +605,7 @@ test "of two like lessons with one request, the one that's still to come goes" w
     "Carl | 1h | manual | Fri 09:00-10:00 | Mill | Park",
     "Dee | 1h | manual | Fri 11:00-12:00 | Pier, Park | Mill",
   ]
-  week = morning(["Bea", "Carl", "Dee"], lessons, "Mon 09:00-10:00, Fri 09:00-12:00")
+  week = week_text(["Ann | Mon 09:00-10:00, Fri 09:00-12:00"], ["Bea", "Carl", "Dee"], lessons)
   plan = """
     Ann, Monday: 1h
       09:00-10:00  Bea  manual  Park -> Pier
@@ -629,7 +618,8 @@ test "of two like lessons with one request, the one that's still to come goes" w
     Booked 4 of 4 lessons, 4h of 4h.
 
     """
-  expect_replan_from("Wed 12:00", week, plan, """
+  options = from_at_two_efforts("Wed 12:00")
+  expect_output(Command { week, plan, options }, """
     Ann, Monday: 1h
       09:00-10:00  Bea  manual  Park -> Pier
 
@@ -654,16 +644,16 @@ test "a reason speaks only of the starts that are left" with scenarios {
     "Bea | 1h | manual | Fri 09:00-10:00 | Mill | Mill",
     "Carl | 1h | manual | Mon 09:00-12:00, Fri 09:00-12:00 | Mill | Mill",
   ]
-  week = morning(["Bea", "Carl"], lessons, "Mon 09:00-12:00, Fri 09:00-10:00")
+  week = week_text(["Ann | Mon 09:00-12:00, Fri 09:00-10:00"], ["Bea", "Carl"], lessons)
   days = "Ann, Monday: no lessons\n\nAnn, Friday: 1h\n  09:00-10:00  Bea  manual  Mill -> Mill\n\n"
   (time, reason) = each(
     ("Tue 00:00", "every suitable instructor is booked at its times"),
     ("Sun 24:00", "its times have passed"),
   )
-  expect_replan_from(
-    time,
-    week,
-    days + "Booked 1 of 1 lesson, 1h of 1h.\n",
+  options = from_at_two_efforts(time)
+  plan = days + "Booked 1 of 1 lesson, 1h of 1h.\n"
+  expect_output(
+    Command { week, plan, options },
     days + """
       Not booked
         Carl, 1h manual (line 15): {reason}
@@ -675,15 +665,8 @@ test "a reason speaks only of the starts that are left" with scenarios {
   )
 }
 
-fn expect_plan_mistake(week: Str, plan: Str, message: Str, options: Str = "") {
-  with_plan(week, plan, () => {
-    expect run_command("week --keep plan.txt {options}")
-      == CommandResult { exit_code: 1, stderr: "lessons: plan.txt: {message}\n" }
-  })
-}
-
 fn cannot_stay(line: Int, reason: Str) -> Text {
-  "line {line}: this lesson has begun, but it can't stay ({reason})"
+  "plan.txt: line {line}: this lesson has begun, but it can't stay ({reason})"
 }
 
 // Carl's request has been deleted, and one for Ed has been added.
@@ -693,7 +676,7 @@ fn week_without_carl() -> Text {
     "Dee | 1h | manual | Mon 11:00-12:00, Mon 12:30-13:30 | Pier, Park | Park",
     "Ed | 1h | manual | Mon 11:30-12:30 | Park | Park",
   ]
-  morning(["Bea", "Carl", "Dee", "Ed"], lessons, "Mon 09:00-13:30")
+  week_text(["Ann | Mon 09:00-13:30"], ["Bea", "Carl", "Dee", "Ed"], lessons)
     .replace("Dee\ncap 2h", "Dee\ncap 1h")
 }
 
@@ -710,21 +693,18 @@ const plan_with_carl = """
 test "a lesson that has begun and can't stay is a mistake in PLAN" with scenarios {
   (week, plan) = (week_without_carl(), plan_with_carl)
   options = "--from '{each("Mon 10:01", "Mon 11:30")}'"
-  expect_plan_mistake(week, plan, cannot_stay(3, "no longer asked for"), options)
-  expect_plan_mistake(
-    week.replace("Mon 09:00-13:30", "Mon 11:30-13:30"),
-    plan,
+  expect_mistake(Command { week, plan, options }, cannot_stay(3, "no longer asked for"))
+  expect_mistake(
+    Command { week: week.replace("Mon 09:00-13:30", "Mon 11:30-13:30"), plan, options },
     cannot_stay(2, "the instructor isn't available"),
-    options,
   )
 }
 
 test "so is one that only chained through a row that was deleted" with scenarios {
-  expect_plan_mistake(
-    week_without_carl(),
-    plan_with_carl.replace("  10:00-11:00  Carl  manual  Park -> Pier\n", ""),
+  plan = plan_with_carl.replace("  10:00-11:00  Carl  manual  Park -> Pier\n", "")
+  expect_mistake(
+    Command { week: week_without_carl(), plan, options: "--from 'Mon 11:30'" },
     cannot_stay(3, "no longer fits with the other lessons"),
-    "--from 'Mon 11:30'",
   )
 }
 
@@ -746,9 +726,8 @@ test "a lesson that starts at the --from time hasn't begun, and so can go" with 
     Kept 1 of 3 promised lessons.
 
     """
-  with_plan(week_without_carl(), plan_with_carl, () => {
-    expect run_command("week --keep plan.txt --from 'Mon 10:00'") == CommandResult { stdout }
-  })
+  options = "--from 'Mon 10:00'"
+  expect_output(Command { week: week_without_carl(), plan: plan_with_carl, options }, stdout)
 }
 
 test "the earliest that can't stay is reported, but after PLAN's other mistakes" with scenarios {
@@ -757,8 +736,8 @@ test "the earliest that can't stay is reported, but after PLAN's other mistakes"
     "Carl | 1h | manual | {day} 10:00-11:00 | Park | Pier",
     "Dee | 1h | manual | {day} 11:00-12:00 | Pier | Park",
   ]))
-  hours = "Tue 09:00-12:00\ninstructor Raj\nmanual Mon 09:00-12:00"
-  week = morning(["Bea", "Carl", "Dee"], [], hours).replace("4h", "2h") + lessons.join("")
+  instructors = ["Ann | Tue 09:00-12:00", "Raj | Mon 09:00-12:00"]
+  week = week_text(instructors, ["Bea", "Carl", "Dee"], []).replace("4h", "2h") + lessons.join("")
   plan = """
     Ann, Tuesday: 3h
       09:00-10:00  Bea   manual  Mill -> Park
@@ -775,9 +754,9 @@ test "the earliest that can't stay is reported, but after PLAN's other mistakes"
       "\nBooked 6 of 6 lessons, 6h of 6h.\n",
       cannot_stay(8, "no longer fits with the other lessons"),
     ),
-    ("\n", "line 9: this plan has no \"Booked\" line"),
+    ("\n", "plan.txt: line 9: this plan has no \"Booked\" line"),
   )
-  expect_plan_mistake(week, plan + totals, message, "--from 'Wed 08:00'")
+  expect_mistake(Command { week, plan: plan + totals, options: "--from 'Wed 08:00'" }, message)
 }
 
 test "whatever is edited, the past stays, or the first lesson that can't is reported" (seed: u32)
@@ -787,11 +766,14 @@ test "whatever is edited, the past stays, or the first lesson that can't is repo
   file = written.file(drawn.under_way(whole.week, seed), seed)
   options = "--effort 0 {from_option(file.meaning)}"
   if replan_model.cannot_stay(file.meaning, whole.promised).first() is some((at, reason)) {
-    expect_plan_mistake(file.text, whole.plan_text, cannot_stay(2 * at + 2, reason), options)
+    expect_mistake(
+      Command { week: file.text, plan: whole.plan_text, options },
+      cannot_stay(edited.row_line(at), reason),
+    )
     return
   }
 
-  with_plan(file.text, whole.plan_text, () => {
+  with_files(file.text, whole.plan_text, () => {
     run = run_command("week --keep plan.txt {options}")
     expect printed.past_in(file.meaning, run.stdout)
       == printed.past_in(file.meaning, whole.plan_text)
@@ -821,15 +803,17 @@ test "an instructor's hours aren't given to another by a # before the heading" w
       manual Mon 13:00-17:00
 
     """
+  week = school + instructors + bea_at_one
   expect_mistake(
-    school + instructors + bea_at_one,
+    Command { week },
     "line 5: this instructor is commented out, but line 8 below isn't",
   )
 }
 
 test "a remark after an instructor's name doesn't make a new person" with scenarios {
+  week = school + "instructor Ann # off from Thursday\n  manual Mon 13:00-17:00\n" + bea_at_one
   expect_mistake(
-    school + "instructor Ann # off from Thursday\n  manual Mon 13:00-17:00\n" + bea_at_one,
+    Command { week },
     `line 3: an instructor's name can't have a "#", so put a remark on a line of its own`,
   )
 }
@@ -849,7 +833,7 @@ test "direction marks are left out of the plan, and cost no promise" with scenar
     Booked 1 of 1 lesson, 1h of 1h.
 
     """
-  expect_replan(week, plan, """
+  expect_output(Command { week, plan }, """
     Ann, Monday: 2h
       09:00-10:00  Bea   manual  Flat #2 -> Station
       10:00-11:00  Carl  manual  Station -> Mill
@@ -876,42 +860,41 @@ test "a plan that showed a mark as U+FFFD is kept, with or without the mark" wit
     Booked 1 of 1 lesson, 1h of 1h.
 
     """
-  expect_replan(
-    morning(["{mark}Bea"], [lesson]).replace("Ann", "Ann{mark}"),
-    plan
-      .replace("Ann", "Ann\u{fffd}")
-      .replace("Bea", "\u{fffd}Bea")
-      .replace("Station", "Station\u{fffd}"),
-    plan + "Kept 1 of 1 promised lesson.\n",
-  )
+  week = morning(["{mark}Bea"], [lesson]).replace("Ann", "Ann{mark}")
+  older = plan
+    .replace("Ann", "Ann\u{fffd}")
+    .replace("Bea", "\u{fffd}Bea")
+    .replace("Station", "Station\u{fffd}")
+  expect_output(Command { week, plan: older }, plan + "Kept 1 of 1 promised lesson.\n")
 }
 
 test "a plan that was saved twice is refused, and cancels nobody" with scenarios {
   plan =
     "Ann, Monday: 1h\n  13:00-14:00  Bea  manual  Mill -> Park\n\nBooked 1 of 1 lesson, 1h of 1h.\n"
-  expect_plan_mistake(
-    school + "instructor Ann\n  manual Mon 13:00-17:00\n" + bea_at_one,
-    plan + plan.replace("Bea", "BEA"),
-    "line 6: this lesson is already on line 2",
-    each("", "--from 'Tue 08:00'"),
+  week = school + "instructor Ann\n  manual Mon 13:00-17:00\n" + bea_at_one
+  options = each("", "--from 'Tue 08:00'")
+  expect_mistake(
+    Command { week, plan: plan + plan.replace("Bea", "BEA"), options },
+    "plan.txt: line 6: this lesson is already on line 2",
   )
 }
 
 test "a promise that's typed in the wrong section is refused, and not dropped" with scenarios {
   section = each("Not booked", "Changes")
-  expect_plan_mistake(
-    school + "instructor Ann\n  manual Mon 13:00-17:00\n" + bea_at_one,
+  week = school + "instructor Ann\n  manual Mon 13:00-17:00\n" + bea_at_one
+  plan = """
+    Ann, Monday: no lessons
+
+    {section}
+      Bea, 1h manual (line 7): every suitable instructor is booked at its times
+      13:00-14:00  Bea  manual  Mill -> Park
+
+    Booked 0 of 1 lesson, 0m of 1h.
+
     """
-      Ann, Monday: no lessons
-
-      {section}
-        Bea, 1h manual (line 7): every suitable instructor is booked at its times
-        13:00-14:00  Bea  manual  Mill -> Park
-
-      Booked 0 of 1 lesson, 0m of 1h.
-
-      """,
-    "line 5: this lesson is under \"{section}\", but has to be under a day's heading",
+  expect_mistake(
+    Command { week, plan },
+    "plan.txt: line 5: this lesson is under \"{section}\", but has to be under a day's heading",
   )
 }
 
@@ -924,7 +907,8 @@ test "a lesson is refused for the break, for its length or for the car" with sce
     "Ed | 1h | automatic | Mon 09:00-13:00 | Park | Mill",
   ])
   learners = learner_blocks(["Bea", "Carl", "Dee", "Ed"], "4h")
-  expect_plan(school + instructor + learners + lessons, """
+  week = school + instructor + learners + lessons
+  expect_output(Command { week }, """
     Ann, Monday: 2h
       09:00-11:00  Bea  manual  Mill -> Park
 
@@ -945,7 +929,7 @@ test "a learner needs time to travel from one instructor to another" with scenar
     "Bea | 1h | manual | Mon 11:00-12:19 | Pier | Mill",
   ])
   week = school + "travel 20m\n" + instructors + learner_blocks(["Bea"], "4h") + lessons
-  expect_plan(week.replace("\n", "\r\n"), """
+  expect_output(Command { week: week.replace("\n", "\r\n") }, """
     Ann, Monday: 2h
       09:00-11:00  Bea  manual  Mill -> Park
 
@@ -966,7 +950,8 @@ test "a chain runs on over midnight, until there's been a night" with scenarios 
     "Carl | 30m | manual | Tue 00:00-00:59 | Pier | Pier",
     "Dee | 1h | manual | Wed 09:00-10:00 | Pier | Mill",
   ])
-  expect_plan(school + instructor + learner_blocks(["Bea", "Carl", "Dee"], "4h") + lessons, """
+  week = school + instructor + learner_blocks(["Bea", "Carl", "Dee"], "4h") + lessons
+  expect_output(Command { week }, """
     Ann, Monday: 2h
       22:00-24:00  Bea  manual  Mill -> Park
 
@@ -998,9 +983,8 @@ test "--effort 0 is first come, first served" with scenarios {
     Booked 1 of 2 lessons, 1h of 3h.
 
     """
-  with_week(morning(["Bea", "Carl"], lessons, "Mon 09:00-11:00"), () => {
-    expect run_command("week --effort 0") == CommandResult { stdout }
-  })
+  week = week_text(["Ann | Mon 09:00-11:00"], ["Bea", "Carl"], lessons)
+  expect_output(Command { week, options: "--effort 0" }, stdout)
 }
 
 test "rows are kept with an arrow in a place's name, or a learner called manual" with scenarios {
@@ -1016,7 +1000,8 @@ test "rows are kept with an arrow in a place's name, or a learner called manual"
     Booked 2 of 2 lessons, 2h of 2h.
 
     """
-  expect_replan(morning(["Bea", "manual"], lessons), plan, """
+  week = morning(["Bea", "manual"], lessons)
+  expect_output(Command { week, plan }, """
     Ann, Monday: 2h
       09:30-10:30  Bea     manual  Station -> Gate -> Yard
       10:30-11:30  manual  manual  Gate -> Yard -> Mill
@@ -1039,7 +1024,8 @@ test "learners who have left come last under Changes, in PLAN's order" with scen
     Booked 3 of 3 lessons, 3h of 3h.
 
     """
-  expect_replan(morning(["Bea"], ["Bea | 1h | manual | Mon 09:00-10:00 | Mill | Park"]), plan, """
+  week = morning(["Bea"], ["Bea | 1h | manual | Mon 09:00-10:00 | Mill | Park"])
+  expect_output(Command { week, plan }, """
     Ann, Monday: 1h
       09:00-10:00  Bea  manual  Mill -> Park
 
@@ -1070,7 +1056,8 @@ test "a kept lesson leaves a lost promise the request that allows it" with scena
     Booked 2 of 2 lessons, 2h of 2h.
 
     """
-  expect_replan(morning(["Bea"], lessons, "Mon 09:00-10:00"), plan, """
+  week = week_text(["Ann | Mon 09:00-10:00"], ["Bea"], lessons)
+  expect_output(Command { week, plan }, """
     Ann, Monday: 1h
       09:00-10:00  Bea  manual  Mill -> Mill
 

@@ -15,6 +15,25 @@ pub fn learner_blocks(names: [Str], cap: Str) -> Text {
   names.map(name => "learner {name}\ncap {cap}\n").join("")
 }
 
+// A whole file. An instructor is as in "Ann | Mon 09:00-12:00", and has a manual car. They need a
+// break after 4h, and each learner's cap is 2h.
+pub fn week_text(instructors: [Str], learners: [Str], lessons: [Str]) -> Text {
+  "school\nbreak 30m after 4h\n"
+    + instructors.map(row => instructor_block(row)).join("")
+    + learner_blocks(learners, "2h")
+    + lesson_blocks(lessons)
+}
+
+fn instructor_block(row: Str) -> Text {
+  [name, hours] = row.split('|').list() else panic("two cells")
+  "instructor {name.trim()}\nmanual {hours.trim()}\n"
+}
+
+// The file for Ann's Monday morning.
+pub fn morning(learners: [Str], lessons: [Str]) -> Text {
+  week_text(["Ann | Mon 09:00-12:00"], learners, lessons)
+}
+
 // `people` is the rest of the file, with ";" for a new line.
 pub fn week_of(people: Str, lessons: [Str]) -> Week {
   week_file.parse(people.replace(";", "\n") + "\n" + lesson_blocks(lessons))
