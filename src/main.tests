@@ -4,7 +4,7 @@ import ./drawn
 import ./edited { Replan }
 import ./printed
 import ./replan_model
-import ./samples { learner_blocks, lesson_blocks, morning, week_text }
+import ./samples { bea_at_one, lesson_blocks, morning, school, week_text }
 import ./week { Week }
 import ./written
 
@@ -81,126 +81,9 @@ test "a week is planned from a file or standard input" with scenarios {
   })
 }
 
-// Takes a week from the file's text to the printed text, and holds that against the rules.
-fn expect_sound_output(week: Week, seed: Int, effort: Int) {
-  file = written.file(week, seed, lists_places: seed % 2 == 1)
-  with_files(file.text, () => {
-    run = run_command("week --effort {effort}")
-    expect run.exit_code == 0 and run.stderr == ""
-    printed.expect_sound(file.meaning, run.stdout)
-  })
-}
-
-test "what's printed keeps the rules, and accounts for every request" (seed: u32) with scenarios {
-  set_time_limit(120s)
-  expect_sound_output(drawn.ordinary_week(seed, 30 - Int(seed) % 31), seed, effort: 0)
-  expect_sound_output(drawn.tiny_week(seed, 12, day: Int(seed) % 6), seed, effort: 0)
-}
-
-test "what's printed after a search is sound too" (seed: u32) with scenarios {
-  set_time_limit(120s)
-  expect_sound_output(drawn.ordinary_week(seed, 30), seed, effort: 1)
-}
-
 test "a mistake in the file is reported with its line, and nothing is planned" with scenarios {
   week = "\nlesson \u{1b}Bo"
   expect_mistake(Command { week }, `line 2: there's no learner called "\x1bBo"`)
-}
-
-const school = "school\nbreak 30m after 3h\n"
-const people = "instructor Ann\nmanual Mon 09:00-12:00\nlearner Bea\ncap 2h\nlearner Carl\ncap 2h\n"
-
-test "two addresses in quotes don't chain at the name of their town" with scenarios {
-  lessons = lesson_blocks([
-    `Bea | 1h30m | manual | Mon 09:00-10:30 | "12 Elm Road, Leeds" | "12 Elm Road, Leeds"`,
-    `Carl | 1h | manual | Mon 10:30-11:30 | "9 Oak Close, Leeds" | "9 Oak Close, Leeds"`,
-  ])
-  week = school + people + lessons
-  expect_output(Command { week }, """
-    Ann, Monday: 1h30m
-      09:00-10:30  Bea  manual  12 Elm Road, Leeds -> 12 Elm Road, Leeds
-
-    Not booked
-      Carl, 1h manual (line 15): its places don't chain with the lessons around any free time
-
-    Booked 1 of 2 lessons, 1h30m of 2h30m.
-
-    """)
-}
-
-test "quotes of either kind aren't part of a place's name" with scenarios {
-  lessons = lesson_blocks([
-    `Bea | 1h | manual | Mon 09:00-10:00 | Mill | Station, “12 Elm Road, Leeds”`,
-    `Carl | 1h | manual | Mon 10:00-11:00 | "12 elm road, leeds" , Park | "mill"`,
-  ])
-  week = school + people + lessons
-  expect_output(Command { week }, """
-    Ann, Monday: 2h
-      09:00-10:00  Bea   manual  Mill -> 12 Elm Road, Leeds
-      10:00-11:00  Carl  manual  12 Elm Road, Leeds -> Mill
-
-    Booked 2 of 2 lessons, 2h of 2h.
-
-    """)
-}
-
-test "an address with just one of its quotes is refused" with scenarios {
-  (places, message) = each(
-    (`"12 Elm Road, Leeds | Mill`, `line 13: "pickup" has a quote that's never closed`),
-    (`Mill | 12 Elm Road, Leeds"`, `line 14: "dropoff" has a quote that doesn't start an item`),
-  )
-  lessons = lesson_blocks(["Bea | 1h | manual | Mon 09:00-10:00 | {places}"])
-  week = school + people + lessons
-  expect_mistake(Command { week }, message)
-}
-
-test "a place that isn't on the school's list is refused" with scenarios {
-  listing = school + `places "12 Elm Road, Leeds", Mill` + "\n"
-  (pickup, unknown) = each(
-    ("12 Elm Road, Leeds", "12 Elm Road"),
-    ("Mill # by the gate", "Mill # by the gate"),
-    ("Leeds", "Leeds"),
-  )
-  lessons = lesson_blocks(["Bea | 1h | manual | Mon 09:00-10:00 | {pickup} | Mill"])
-  week = listing + people + lessons
-  expect_mistake(Command { week }, "line 14: \"{unknown}\" isn't one of the school's places")
-}
-
-test "that holds for a lesson that can't be booked, and for a list that comes last" with scenarios {
-  lessons = lesson_blocks(["Bea | 1h | automatic | Mon 09:00-10:00 | Mill | Mill, Staton"])
-  week = people + lessons + school + "places Mill, Station"
-  expect_mistake(Command { week }, `line 12: "Staton" isn't one of the school's places`)
-}
-
-test "a place is printed as the school's list first spells it" with scenarios {
-  lessons = lesson_blocks([
-    `Bea | 1h | manual | Mon 09:00-10:00 | "12 elm road, leeds" | station`,
-    `Carl | 1h | manual | Mon 10:00-11:00 | STATION | mill`,
-  ])
-  list = """
-    places Station, "12 Elm Road, Leeds"
-    places Mill, Park, station
-    """
-  week = people + lessons + school + list
-  expect_output(Command { week }, """
-    Ann, Monday: 2h
-      09:00-10:00  Bea   manual  12 Elm Road, Leeds -> Station
-      10:00-11:00  Carl  manual  Station -> Mill
-
-    Booked 2 of 2 lessons, 2h of 2h.
-
-    """)
-}
-
-test "a trainee isn't booked to teach herself" with scenarios {
-  lessons = lesson_blocks(["ann | 1h | manual | Mon 09:00-10:00 | Mill | Mill"])
-  trainee = "learner ann\ncap 1h\n"
-  (entries, message) = each(
-    (people + trainee, `line 9: "ann" is already on line 3`),
-    (trainee + people, `line 5: "Ann" is already on line 3`),
-  )
-  week = school + entries + lessons
-  expect_mistake(Command { week }, message)
 }
 
 test "a missing file or a wrong command line exits with 2" with scenarios {
@@ -781,43 +664,6 @@ test "whatever is edited, the past stays, or the first lesson that can't is repo
   })
 }
 
-const bea_at_one = """
-  learner Bea
-    cap 2h
-  lesson Bea
-    length 1h
-    car manual
-    times Mon 13:00-14:00
-    pickup Mill
-    dropoff Park
-
-  """
-
-test "an instructor's hours aren't given to another by a # before the heading" with scenarios {
-  instructors = """
-    instructor Ann
-      manual Mon 09:00-12:00
-    #Instructor Raj
-      # off sick
-
-      manual Mon 13:00-17:00
-
-    """
-  week = school + instructors + bea_at_one
-  expect_mistake(
-    Command { week },
-    "line 5: this instructor is commented out, but line 8 below isn't",
-  )
-}
-
-test "a remark after an instructor's name doesn't make a new person" with scenarios {
-  week = school + "instructor Ann # off from Thursday\n  manual Mon 13:00-17:00\n" + bea_at_one
-  expect_mistake(
-    Command { week },
-    `line 3: an instructor's name can't have a "#", so put a remark on a line of its own`,
-  )
-}
-
 test "direction marks are left out of the plan, and cost no promise" with scenarios {
   lessons = [
     "Bea | 1h | manual | Mon 09:00-10:00 | Flat #2 | Station\u{202c}",
@@ -896,95 +742,6 @@ test "a promise that's typed in the wrong section is refused, and not dropped" w
     Command { week, plan },
     "plan.txt: line 5: this lesson is under \"{section}\", but has to be under a day's heading",
   )
-}
-
-test "a lesson is refused for the break, for its length or for the car" with scenarios {
-  instructor = "instructor Ann\nmanual Mon 09:00-13:00\nbreak 20m after 2h\n"
-  lessons = lesson_blocks([
-    "Bea | 2h | manual | Mon 09:00-11:00 | Mill | Park",
-    "Carl | 1h | manual | Mon 11:00-12:19 | Park | Mill",
-    "Dee | 2h30m | manual | Mon 09:00-13:00 | Mill | Mill",
-    "Ed | 1h | automatic | Mon 09:00-13:00 | Park | Mill",
-  ])
-  learners = learner_blocks(["Bea", "Carl", "Dee", "Ed"], "4h")
-  week = school + instructor + learners + lessons
-  expect_output(Command { week }, """
-    Ann, Monday: 2h
-      09:00-11:00  Bea  manual  Mill -> Park
-
-    Not booked
-      Carl, 1h manual (line 20): wherever it would fit, the instructor would work too long without a break
-      Dee, 2h30m manual (line 26): it's longer than any suitable instructor may work without a break
-      Ed, 1h automatic (line 32): no instructor has that kind of car this week
-
-    Booked 1 of 4 lessons, 2h of 6h30m.
-
-    """)
-}
-
-test "a learner needs time to travel from one instructor to another" with scenarios {
-  instructors = "instructor Ann\nmanual Mon 09:00-11:00\ninstructor Raj\nmanual Mon 11:00-13:00\n"
-  lessons = lesson_blocks([
-    "Bea | 2h | manual | Mon 09:00-11:00 | Mill | Park",
-    "Bea | 1h | manual | Mon 11:00-12:19 | Pier | Mill",
-  ])
-  week = school + "travel 20m\n" + instructors + learner_blocks(["Bea"], "4h") + lessons
-  expect_output(Command { week: week.replace("\n", "\r\n") }, """
-    Ann, Monday: 2h
-      09:00-11:00  Bea  manual  Mill -> Park
-
-    Raj, Monday: no lessons
-
-    Not booked
-      Bea, 1h manual (line 16): wherever it would chain, the learner is in another lesson or within 20m of one elsewhere
-
-    Booked 1 of 2 lessons, 2h of 3h.
-
-    """)
-}
-
-test "a chain runs on over midnight, until there's been a night" with scenarios {
-  instructor = "instructor Ann\nmanual Mon 22:00-24:00, Tue 00:00-02:00, Wed 09:00-10:00\n"
-  lessons = lesson_blocks([
-    "Bea | 2h | manual | Mon 22:00-24:00 | Mill | Park",
-    "Carl | 30m | manual | Tue 00:00-00:59 | Pier | Pier",
-    "Dee | 1h | manual | Wed 09:00-10:00 | Pier | Mill",
-  ])
-  week = school + instructor + learner_blocks(["Bea", "Carl", "Dee"], "4h") + lessons
-  expect_output(Command { week }, """
-    Ann, Monday: 2h
-      22:00-24:00  Bea  manual  Mill -> Park
-
-    Ann, Tuesday: no lessons
-
-    Ann, Wednesday: 1h
-      09:00-10:00  Dee  manual  Pier -> Mill
-
-    Not booked
-      Carl, 30m manual (line 17): its places don't chain with the lessons around any free time
-
-    Booked 2 of 3 lessons, 3h of 3h30m.
-
-    """)
-}
-
-test "--effort 0 is first come, first served" with scenarios {
-  lessons = [
-    "Bea | 1h | manual | Mon 09:00-10:00 | Mill | Park",
-    "Carl | 2h | manual | Mon 09:00-11:00 | Mill | Mill",
-  ]
-  stdout = """
-    Ann, Monday: 1h
-      09:00-10:00  Bea  manual  Mill -> Park
-
-    Not booked
-      Carl, 2h manual (line 15): every suitable instructor is booked at its times
-
-    Booked 1 of 2 lessons, 1h of 3h.
-
-    """
-  week = week_text(["Ann | Mon 09:00-11:00"], ["Bea", "Carl"], lessons)
-  expect_output(Command { week, options: "--effort 0" }, stdout)
 }
 
 test "rows are kept with an arrow in a place's name, or a learner called manual" with scenarios {

@@ -15,6 +15,20 @@ pub fn learner_blocks(names: [Str], cap: Str) -> Text {
   names.map(name => "learner {name}\ncap {cap}\n").join("")
 }
 
+pub const school = "school\nbreak 30m after 3h\n"
+
+pub const bea_at_one = """
+  learner Bea
+    cap 2h
+  lesson Bea
+    length 1h
+    car manual
+    times Mon 13:00-14:00
+    pickup Mill
+    dropoff Park
+
+  """
+
 // A whole file. An instructor is as in "Ann | Mon 09:00-12:00", and has a manual car. They need a
 // break after 4h, and each learner's cap is 2h.
 pub fn week_text(instructors: [Str], learners: [Str], lessons: [Str]) -> Text {
