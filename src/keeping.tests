@@ -1,44 +1,12 @@
 import ./edited { Replan }
 import ./input { Mistake }
-import ./model
 import ./plan_file
 import ./planner { Plan }
 import ./replan_model { is_booked_as }
 import ./report
 import ./samples { week_of }
 
-fn expect_sound(replan: Replan, tries: Int) {
-  week = replan.week
-  planned = planner.replan(week, replan.promised, tries)
-  for at, booking in planned.bookings {
-    expect model.choices(week, booking.request).has(booking)
-    expect model.objection(week, planned.bookings[..at], booking) is none
-  }
-
-  for each in planned.left_out {
-    expect model.reason(week, planned.bookings, each.request) == each.reason
-  }
-
-  for lesson in replan_model.guaranteed(week, replan.promised) {
-    expect planned.bookings.any(booking => is_booked_as(week, lesson, booking))
-      or replan_model.is_cut_off(week, replan.promised, planned.bookings, lesson)
-  }
-
-  begun = replan_model.begun(week, replan.promised)
-  past = planned.bookings.filter(booking => booking.span.start < week.from)
-  expect past.all(booking => begun.any(each => is_booked_as(week, each.lesson, booking)))
-  expect begun.all(each => past.any(booking => is_booked_as(week, each.lesson, booking)))
-}
-
-test "a replan keeps the rules, and every day that breaks none" (seed: u32) {
-  set_time_limit(120s)
-  expect_sound(each(edited.tiny(seed, 12), edited.ordinary(seed)), each(0, 2000))
-}
-
-test "so does one that's under way, which keeps the past and adds nothing to it" (seed: u32) {
-  set_time_limit(120s)
-  expect_sound(each(edited.tiny(seed, 12), edited.ordinary(seed)).under_way(seed), each(0, 2000))
-}
+// Examples of replanning a whole week.
 
 // Returns the lines from `Changes` on. In `rows`, ";" is a new line.
 fn replanned(week: Week, rows: Str, tries: Int) -> List<Text> {
@@ -91,35 +59,6 @@ test "a bridge and a displaced learner come first, even with no search" {
   ]
 }
 
-fn aims_met(replan: Replan, tries: Int) -> (Int, Int, Int, Int) {
-  planned = planner.replan(replan.week, replan.promised, tries)
-  replan_model.aims(replan.week, replan.promised, planned.bookings)
-}
-
-test "no search does worse than none" (seed: u32) {
-  set_time_limit(120s)
-  replan = each(edited.tiny(seed, 12), edited.ordinary(seed))
-  expect aims_met(replan, each(30, 2000)) >= aims_met(replan, 0)
-}
-
-test "that holds when a lesson that's added keeps a promise by chance" {
-  replan = edited.ordinary(8931)
-  expect aims_met(replan, 100) >= aims_met(replan, 0)
-}
-
-// The search doesn't promise the best schedule, so these weeks are fixed.
-test "tiny replans meet the aims as well as trying every schedule does" {
-  set_time_limit(120s)
-  var missed = List<Int>()
-  for seed in 0..300 {
-    replan = edited.tiny(seed, 6)
-    best = replan_model.best_aims(replan.week, replan.promised)
-    if aims_met(replan, 20_000) != best { missed.push(seed) }
-  }
-
-  expect missed == []
-}
-
 test "two waiting lessons bridge a cancellation together" {
   week = week_of(ann + learners, [
     "Bo | 1h | manual | Mon 09:00-17:00 | Mill | Park",
@@ -164,6 +103,8 @@ test "the chain outranks two sound days, if it runs through a day between them t
     "Di: was Wed 09:00-10:00 with Ann, manual, Pier -> Ford (no longer fits with the other lessons)",
   ]
 }
+
+// Examples of replanning a week that's under way.
 
 // Monday is day 0.
 fn as_of(week: Week, day: Int, hour: Int) -> Week { Week { ..week, from: (day * 24 + hour) * 60 } }
@@ -237,6 +178,66 @@ test "if that breaks a chain, it's the one that's reported, and not those after 
     + "11:00-12:00  Cy  manual  Park -> Pier; 12:00-13:00  Di  manual  Pier -> Pier;"
     + "14:00-15:00  Ed  manual  Pier -> Pier; 15:00-16:00  Ed  manual  Pier -> Pier"
   expect replanned(as_of(week, 0, 14), rows, each(0, 20_000)) fails Mistake { line: 4, .. }
+}
+
+// Drawn weeks and edits, held against the slow models.
+
+// Checks what any plan has to do, and then that the guaranteed promises and the past are kept.
+fn expect_sound_replan(replan: Replan, tries: Int) {
+  week = replan.week
+  planned = planner.replan(week, replan.promised, tries)
+  planner.expect_sound(week, planned)
+  for lesson in replan_model.guaranteed(week, replan.promised) {
+    expect planned.bookings.any(booking => is_booked_as(week, lesson, booking))
+      or replan_model.is_cut_off(week, replan.promised, planned.bookings, lesson)
+  }
+
+  begun = replan_model.begun(week, replan.promised)
+  past = planned.bookings.filter(booking => booking.span.start < week.from)
+  expect past.all(booking => begun.any(each => is_booked_as(week, each.lesson, booking)))
+  expect begun.all(each => past.any(booking => is_booked_as(week, each.lesson, booking)))
+}
+
+test "a replan keeps the rules, and every day that breaks none" (seed: u32) {
+  set_time_limit(120s)
+  expect_sound_replan(each(edited.tiny(seed, 12), edited.ordinary(seed)), each(0, 2000))
+}
+
+test "so does one that's under way, which keeps the past and adds nothing to it" (seed: u32) {
+  set_time_limit(120s)
+  expect_sound_replan(
+    each(edited.tiny(seed, 12), edited.ordinary(seed)).under_way(seed),
+    each(0, 2000),
+  )
+}
+
+fn aims_met(replan: Replan, tries: Int) -> (Int, Int, Int, Int) {
+  planned = planner.replan(replan.week, replan.promised, tries)
+  replan_model.aims(replan.week, replan.promised, planned.bookings)
+}
+
+test "no search does worse than none" (seed: u32) {
+  set_time_limit(120s)
+  replan = each(edited.tiny(seed, 12), edited.ordinary(seed))
+  expect aims_met(replan, each(30, 2000)) >= aims_met(replan, 0)
+}
+
+test "that holds when a lesson that's added keeps a promise by chance" {
+  replan = edited.ordinary(8931)
+  expect aims_met(replan, 100) >= aims_met(replan, 0)
+}
+
+// The search doesn't promise the best schedule, so these weeks are fixed.
+test "tiny replans meet the aims as well as trying every schedule does" {
+  set_time_limit(120s)
+  var missed = List<Int>()
+  for seed in 0..300 {
+    replan = edited.tiny(seed, 6)
+    best = replan_model.best_aims(replan.week, replan.promised)
+    if aims_met(replan, 20_000) != best { missed.push(seed) }
+  }
+
+  expect missed == []
 }
 
 // The search doesn't promise the best schedule, so these weeks are fixed.

@@ -93,7 +93,7 @@ test "the past has to be the promises that have begun, in every part" {
 }
 
 // Checks a plan against the model: its bookings, its reasons, and that it covers each request once.
-fn expect_sound(week: Week, planned: Plan) {
+pub fn expect_sound(week: Week, planned: Plan) {
   for at, booking in planned.bookings {
     expect model.choices(week, booking.request).has(booking)
     expect model.objection(week, planned.bookings[..at], booking) is none
