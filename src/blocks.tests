@@ -7,7 +7,7 @@ test "lines are grouped under their headings, whatever the spacing and line endi
   ]
 }
 
-test "other comments may come inside a block, and one about an instructor may come before any" {
+test "a comment is allowed, unless it hides an instructor's heading from the lines below" {
   comment = each(
     "#",
     "# instructors",

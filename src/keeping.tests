@@ -122,7 +122,7 @@ test "any number of later promises give way to a lesson that has begun, but not 
   expect lines.map(line => line[..2]).join(" ") == lost
 }
 
-test "a sound day gives way too, if its chain runs back to a lesson that has begun" {
+test "a sound day gives way if its chain runs back to a lesson that has begun" {
   people = "instructor Ann; break 72h after 168h; manual Mon-Wed 09:00-12:00;"
   week = week_of(people + learners.replace("Cy; cap 9h", "Cy; cap 0h"), [
     "Bo | 1h | manual | Mon 09:00-10:00 | Mill | Park",
@@ -165,7 +165,7 @@ test "a lesson that has begun is refused if the file no longer allows it" {
   }
 }
 
-test "if that breaks a chain, it's the one that's reported, and not those after it" {
+test "a begun lesson that's no longer allowed is reported, and not the chain after it" {
   week = week_of(ann + learners, [
     "Bo | 1h | manual | Mon 09:00-10:00 | Mill | Mill",
     "Bo | 1h | manual | Mon 10:00-11:00 | Mill | Park",
@@ -203,7 +203,7 @@ test "a replan keeps the rules, and every day that breaks none" (seed: u32) {
   expect_sound_replan(each(edited.tiny(seed, 12), edited.ordinary(seed)), each(0, 2000))
 }
 
-test "so does one that's under way, which keeps the past and adds nothing to it" (seed: u32) {
+test "a midweek replan keeps the rules and the past, and adds nothing to the past" (seed: u32) {
   set_time_limit(120s)
   expect_sound_replan(
     each(edited.tiny(seed, 12), edited.ordinary(seed)).under_way(seed),
@@ -216,13 +216,13 @@ fn aims_met(replan: Replan, tries: Int) -> (Int, Int, Int, Int) {
   replan_model.aims(replan.week, replan.promised, planned.bookings)
 }
 
-test "no search does worse than none" (seed: u32) {
+test "a replan with a search never meets the aims worse than one without" (seed: u32) {
   set_time_limit(120s)
   replan = each(edited.tiny(seed, 12), edited.ordinary(seed))
   expect aims_met(replan, each(30, 2000)) >= aims_met(replan, 0)
 }
 
-test "that holds when a lesson that's added keeps a promise by chance" {
+test "a search loses no promise that an added lesson kept by chance" {
   replan = edited.ordinary(8931)
   expect aims_met(replan, 100) >= aims_met(replan, 0)
 }

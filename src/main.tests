@@ -119,7 +119,7 @@ test "a --from that isn't one day and one time exits with 2" with scenarios {
   })
 }
 
-test "so does one without its quotes, and the message still names --from" with scenarios {
+test "a --from without its quotes exits with 2, and the message names --from" with scenarios {
   stderr = `lessons: --from needs a day and a time such as "Thu 08:00", but got "Thu"` + "\n"
   command = each("week --from Thu 08:00", "--from Thu 08:00 week", "week --from=Thu 08:00")
   with_files(two_requests, () => {

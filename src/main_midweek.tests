@@ -208,7 +208,7 @@ test "a lesson that has begun and can't stay is a mistake in PLAN" with scenario
   )
 }
 
-test "so is one that only chained through a row that was deleted" with scenarios {
+test "a begun lesson that only chained through a deleted row is a mistake in PLAN" with scenarios {
   plan = plan_with_carl.replace("  10:00-11:00  Carl  manual  Park -> Pier\n", "")
   expect_mistake(
     Command { week: week_without_carl(), plan, options: "--from 'Mon 11:30'" },
@@ -238,7 +238,7 @@ test "a lesson that starts at the --from time hasn't begun, and so can go" with 
   expect_output(Command { week: week_without_carl(), plan: plan_with_carl, options }, stdout)
 }
 
-test "the earliest that can't stay is reported, but after PLAN's other mistakes" with scenarios {
+test "the earliest lesson that can't stay is reported, after PLAN's other mistakes" with scenarios {
   lessons = ["Tue", "Mon"].map(day => lesson_blocks([
     "Bea | 1h | manual | {day} 09:00-10:00 | Mill | Park",
     "Carl | 1h | manual | {day} 10:00-11:00 | Park | Pier",
@@ -272,7 +272,8 @@ fn from_option(week: Week) -> Text {
   "--from '{written.day_names[day]} {written.clock(week.from - day * 24 * 60)}'"
 }
 
-test "so does one from a given time, and no change is into the past" (seed: u32) with scenarios {
+test "a printed midweek replan is sound, and changes nothing in the past" (seed: u32)
+    with scenarios {
   set_time_limit(120s)
   whole = if seed % 3 == 0 { edited.tiny(seed, 12) } else { edited.ordinary(seed) }
   replan = whole.under_way(seed)

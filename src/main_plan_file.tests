@@ -3,7 +3,7 @@ import server/scenarios
 import ./main { Command, expect_mistake, expect_output }
 import ./samples { bea_at_one, morning, school, week_text }
 
-test "rows that were added by hand are promises too" with scenarios {
+test "rows that were added to PLAN by hand are promises" with scenarios {
   lessons = [
     `Bea | 1h | manual | Mon 09:00-12:00, Tue 09:00-13:00 | "12 Elm Road, Leeds" | "12 Elm Road, Leeds"`,
     `Carl | 1h | manual | Tue 09:00-13:00 | "12 Elm Road, Leeds", Mill | Mill, Park`,

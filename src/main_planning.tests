@@ -112,7 +112,7 @@ test "what's printed keeps the rules, and accounts for every request" (seed: u32
   expect_sound_output(drawn.tiny_week(seed, 12, day: Int(seed) % 6), seed, effort: 0)
 }
 
-test "what's printed after a search is sound too" (seed: u32) with scenarios {
+test "what's printed after a search keeps the rules" (seed: u32) with scenarios {
   set_time_limit(120s)
   expect_sound_output(drawn.ordinary_week(seed, 30), seed, effort: 1)
 }

@@ -61,7 +61,7 @@ test "a place that isn't on the school's list is refused" with scenarios {
   expect_mistake(Command { week }, "line 14: \"{unknown}\" isn't one of the school's places")
 }
 
-test "that holds for a lesson that can't be booked, and for a list that comes last" with scenarios {
+test "an unlisted place is refused in an unbookable lesson, with the list last" with scenarios {
   lessons = lesson_blocks(["Bea | 1h | automatic | Mon 09:00-10:00 | Mill | Mill, Staton"])
   week = people + lessons + school + "places Mill, Station"
   expect_mistake(Command { week }, `line 12: "Staton" isn't one of the school's places`)

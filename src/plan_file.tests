@@ -28,7 +28,7 @@ test "a printed plan is read back as its lessons" (seed: u32) {
   )
 }
 
-test "that holds for names that look like other things, or don't print as they're written" {
+test "a plan is read back when names look like other things, or don't print as they're written" {
   name = each(
     "Price, Monday: 1h",
     "Changes",
@@ -103,7 +103,7 @@ const invisible: List<Text> = [
   "\u{feff}",
 ]
 
-test "nor does changing one that's the whole of a name" {
+test "changing an invisible character that's the whole of a name costs no promise" {
   (before, after) = (each(invisible), each(invisible))
   expect_kept(week_with_names(before, "Bo", before), week_with_names(after, "Bo", after))
   expect_kept(week_with_names("Ann", before, before), week_with_names("Ann", after, after))
@@ -142,7 +142,7 @@ test "a plan is kept, however the invisible characters in its week's names chang
   expect_kept(oddly_named(seed, seed + 1), oddly_named(seed, seed + 2))
 }
 
-test "two places that are printed alike are read back too" {
+test "a plan with two places that are printed alike is read back" {
   people = "instructor Ann; break 1h after 9h; manual Mon 09:00-12:00; learner Bo; cap 1h"
   other = each("X\u{2}", "X\u{fffd}")
   expect_read_back(week_of(people, ["Bo | 1h | manual | Mon 09:00-12:00 | X\u{1} | {other}"]))
@@ -260,7 +260,7 @@ test "wherever a row is typed in a printed plan, it's a promise or a mistake" (s
   }
 }
 
-test "any other line is a mistake" {
+test "a line that a plan never has is a mistake" {
   line = each(
     "  10:00  Bo  manual  Mill -> Mill",
     "  11:00-10:00  Bo  manual  Mill -> Mill",
@@ -284,7 +284,7 @@ test "any other line is a mistake" {
   expect parse(school(), "Ann Price, Monday: 1h\n{line}\n{totals}") fails Mistake { line: 2, .. }
 }
 
-test "so is a lesson with no day above it, and a line that isn't UTF-8" {
+test "a lesson with no day above it, or a line that isn't UTF-8, is a mistake" {
   row = "10:00-11:00  Bo  manual  Mill -> Mill\n"
   above = each("\n\n", "Ann, Monday: 1h\n{totals}", "Ann, Monday: 1h\nChanges\n")
   expect parse(school(), above + row + totals) fails Mistake { line: 3, .. }

@@ -133,7 +133,7 @@ test "a plan for ordinary hours is sound, on any days of the week" (seed: u32) {
   expect_sound(week, plan(week, 1000))
 }
 
-test "full weeks are sound too, and reach every reason on every day" {
+test "plans for full weeks are sound, and reach every reason on every day" {
   set_time_limit(120s)
   var seen = Set<(Int, Reason)>()
   for seed in 0..800 {
@@ -199,7 +199,7 @@ test "a search doesn't spoil a night that first come, first served would fill" {
   expect booked_minutes(week, each(0, 20_000)) == 4 * 60
 }
 
-test "no search books less time than first come, first served" (seed: u32) {
+test "a search never books less time than first come, first served" (seed: u32) {
   week = each(drawn.tiny_week(seed, 12), drawn.ordinary_week(seed, 30))
   expect booked_minutes(week, each(30, 1000)) >= booked_minutes(week, 0)
 }
@@ -218,7 +218,7 @@ test "tiny weeks get as much lesson time as trying every schedule finds" {
   expect missed == [134]
 }
 
-test "so do tiny weeks that are under way" {
+test "tiny weeks that are under way get as much lesson time as trying every schedule finds" {
   set_time_limit(120s)
   for seed in 0..200 {
     week = drawn.under_way(drawn.tiny_week(seed, 5), seed)

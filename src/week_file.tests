@@ -183,7 +183,7 @@ test "no kind of space and no invisible character tells two names apart" {
   }
 }
 
-test "nor does the kind of apostrophe or control character, but anything else does" {
+test "accents and hyphens tell names apart, but kinds of apostrophe or control character don't" {
   expect are_one_name("O'Neil", each("O’Neil", "O‘Neil", "OʼNeil"))
   expect are_one_name("Bo\u{1}", each("Bo\u{1b}", "Bo\u{fffd}"))
     and not are_one_name("Bo\u{1}", "Bo")
@@ -259,7 +259,7 @@ test "commenting out an instructor takes away just them, or else it's refused" (
   }
 }
 
-test "a # anywhere else in an instructor's heading never makes a new person" (seed: u32) {
+test "a # inside an instructor's heading never makes a new person" (seed: u32) {
   lines = lines_of(drawn.ordinary_week(seed, 2), seed)
   for at, heading in lines {
     if not heading.starts_with("instructor ") { continue }
