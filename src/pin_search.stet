@@ -1,13 +1,13 @@
 // Improves a replan by simulated annealing, for one aim after another. As in a fresh search, the
 // draft may have broken links, and stands for the schedule that has each day's best chain.
 import random
+import ./annealing
 import ./draft { DayId, Draft, Order }
 import ./moves { Moves }
 import ./pin_chains
 import ./pin_moves
 import ./pin_score { Score }
 import ./pinned { Pinned }
-import ./search
 import ./week { Booking, LearnerId, RequestId }
 
 // `share` is the part of the remaining tries that an aim may use.
@@ -118,17 +118,17 @@ fn Run.new(pinned: Pinned, aim: Aim, bookings: [Booking]) -> Run {
 
 // Returns how many tries it used, which is fewer if the aim is met.
 fn Run.anneal(edit self, moves: Moves, tries: Int, ceiling: Score, edit rng: random.Rng) -> Int {
-  unit = search.mean_length(@pinned.week, moves.bookable)
+  unit = annealing.mean_length(@pinned.week, moves.bookable)
   var done = 0
   while done < tries and not @aim.is_met(@best_score, ceiling) {
-    (temperature, penalty) = search.cooling(unit, F64(done) / F64(tries))
+    (temperature, penalty) = annealing.cooling(unit, F64(done) / F64(tries))
     proposed = moves.propose(@pinned.week, @draft, edit rng)
-    done += search.tries_used(proposed)
+    done += annealing.tries_used(proposed)
     if not @may_hold_floor(proposed) { continue }
     orders = pin_moves.adapted(@pinned, @draft, proposed, edit rng) else continue
     is_welcome = @gain(orders, unit, penalty) >= temperature * rng.float().ln()
     if is_welcome or @may_raise_floor(orders) {
-      done += timing_cost * search.tries_used(orders)
+      done += timing_cost * annealing.tries_used(orders)
       @attempt(orders, is_welcome, edit rng)
     }
   }
@@ -158,10 +158,19 @@ fn Run.may_raise_floor(self, orders: [Order]) -> Bool {
 
 // How much nearer these orders take the whole draft to the aim, less the penalty for broken links.
 fn Run.gain(self, orders: [Order], unit: F64, penalty: F64) -> F64 {
-  week = @pinned.week
-  usual = search.gain(week, @draft, orders, penalty)
-  if @aim == :minutes { return usual }
+  effect = annealing.effect(@pinned.week, @draft, orders)
+  match @aim {
+    :kept => pin_value * unit * F64(@turnover(orders).pins) - effect.link_cost(penalty)
+    :honored => F64(@honored_gained(@turnover(orders))) - effect.link_cost(penalty)
+    :minutes => effect.gain(penalty)
+  }
+}
 
+// What joins the draft, less what leaves it.
+type Turnover { pins: Int, minutes_by_learner: Map<LearnerId, Int> }
+
+fn Run.turnover(self, orders: [Order]) -> Turnover {
+  week = @pinned.week
   var added = Map<LearnerId, Int>(), pins = 0
   for order in orders {
     for id in order.requests {
@@ -177,17 +186,16 @@ fn Run.gain(self, orders: [Order], unit: F64, penalty: F64) -> F64 {
     }
   }
 
-  links = usual - F64(added.values().sum())
-  if @aim == :kept { return links + pin_value * unit * F64(pins) }
-  links + F64(
-    added
-      .map((learner, minutes) => {
-        had = @draft.booked_for(learner).sum(id => Int(week.requests[id].length))
-        pin_score.honored(@pinned, learner, had + minutes)
-          - pin_score.honored(@pinned, learner, had)
-      })
-      .sum()
-  )
+  Turnover { pins, minutes_by_learner: added }
+}
+
+fn Run.honored_gained(self, turnover: Turnover) -> Int {
+  gains = turnover.minutes_by_learner.map((learner, minutes) => {
+    had = @draft.booked_for(learner).sum(id => Int(@pinned.week.requests[id].length))
+    pin_score.honored(@pinned, learner, had + minutes) - pin_score.honored(@pinned, learner, had)
+  })
+
+  gains.sum()
 }
 
 // Makes the move if it raises the floor, or if it's welcome and leaves the floor as it is.

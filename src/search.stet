@@ -1,16 +1,9 @@
 // Looks for the schedule with the most lesson time, by simulated annealing.
 import random
+import ./annealing
 import ./draft { DayId, Draft, Order }
 import ./moves { Moves }
 import ./week { Booking, LearnerId, RequestId, Week }
-
-// These are in units of the mean lesson's length, and were tuned on weeks from test/planted.awk.
-// The temperature is roughly the loss that a move may bring and still be taken. The penalty is the
-// cost of a broken link. As the search goes on, it takes fewer losses and mends more links.
-const first_temperature = 0.2
-const last_temperature = 0.08
-const first_penalty = 0.5
-const last_penalty = 1.5
 
 // Tries at most `tries` moves, and returns the best schedule that it saw. The same week and the
 // same number of tries always give the same schedule.
@@ -42,38 +35,20 @@ fn anneal(
   edit rng: random.Rng,
 ) -> Best {
   var draft = copy empty, best = Best(empty)
-  unit = mean_length(week, moves.bookable)
+  unit = annealing.mean_length(week, moves.bookable)
   var done = 0
   while done < tries {
-    (temperature, penalty) = cooling(unit, F64(done) / F64(tries))
+    (temperature, penalty) = annealing.cooling(unit, F64(done) / F64(tries))
     orders = moves.propose(week, draft, edit rng)
-    done += tries_used(orders)
-    if gain(week, draft, orders, penalty) < temperature * rng.float().ln() { continue }
+    done += annealing.tries_used(orders)
+    gain = annealing.effect(week, draft, orders).gain(penalty)
+    if gain < temperature * rng.float().ln() { continue }
     if not draft.reorder(week, orders, edit rng) { continue }
     best.notice(draft, orders)
     if best.minutes == ceiling { break }
   }
 
   best
-}
-
-// Returns the temperature and the penalty, as `progress` goes from 0 to 1.
-pub fn cooling(unit: F64, progress: F64) -> (F64, F64) {
-  temperature = unit * between(first_temperature, last_temperature, progress)
-  (temperature, unit * between(first_penalty, last_penalty, progress))
-}
-
-// A day with dozens of short lessons is much slower to time, so a move on one counts as several
-// tries. That keeps such a week from taking far longer than others of its size.
-pub fn tries_used(orders: [Order]) -> Int {
-  1 + orders.sum(order => order.requests.size * order.requests.size / 150)
-}
-
-// Goes from `first` to `last` by equal ratios, as `progress` goes from 0 to 1.
-fn between(first: F64, last: F64, progress: F64) -> F64 { first * (last / first).pow(progress) }
-
-pub fn mean_length(week: Week, requests: [RequestId]) -> F64 {
-  F64(requests.sum(id => Int(week.requests[id].length))) / F64(requests.size)
 }
 
 // No schedule has more minutes than this, so the search can stop if it gets there.
@@ -84,29 +59,6 @@ fn most_possible(week: Week, bookable: [RequestId]) -> Int {
   }
 
   wanted.map((learner, minutes) => min(minutes, week.learners[learner].cap)).sum()
-}
-
-// The minutes that these orders add, less the penalty for each link that they break.
-pub fn gain(week: Week, draft: Draft, orders: [Order], penalty: F64) -> F64 {
-  var minutes = 0, broken_links = 0
-  for order in orders {
-    for at, id in order.requests {
-      minutes += week.requests[id].length
-      if at > 0 and not can_link(week, order.requests[at - 1], id) { broken_links += 1 }
-    }
-
-    lessons = draft.days[order.day].lessons
-    for at, lesson in lessons {
-      minutes -= lesson.span.minutes()
-      if at > 0 and lessons[at - 1].dropoff != lesson.pickup { broken_links -= 1 }
-    }
-  }
-
-  F64(minutes) - penalty * F64(broken_links)
-}
-
-fn can_link(week: Week, first: RequestId, second: RequestId) -> Bool {
-  week.requests[first].dropoffs.any(place => week.requests[second].pickups.has(place))
 }
 
 // The best schedule so far. A draft stands for the schedule that has each day's longest chain.
