@@ -2,6 +2,7 @@
 // draft may have broken links, and stands for the schedule that has each day's best chain.
 import random
 import ./annealing
+import ./best_chains { BestChains }
 import ./draft { DayId, Draft, Order }
 import ./moves { Moves }
 import ./pin_chains
@@ -42,7 +43,7 @@ pub fn improved(pinned: Pinned, first: [Booking], fresh_tries: Int) -> List<Book
       allowed = (F64(left) * aim.share).to_int() else panic("tries are finite")
       var run = Run(pinned, aim, found)
       left -= run.anneal(moves, allowed, ceiling, edit rng)
-      found = run.best_chains.items.flat_map(chain => chain)
+      found = run.best_chains.bookings()
     }
 
     if pin_score.score(pinned, found) > pin_score.score(pinned, best) { best = found }
@@ -90,9 +91,8 @@ type Run {
   minutes_by_learner: SideTable<LearnerId, Int>,
   score: Score,
 
-  best_chains: SideTable<DayId, List<Booking>>,
+  best_chains: BestChains,
   best_score: Score,
-  differing: Set<DayId> = Set(),  // The days that have changed since `best_chains` was saved.
 }
 
 fn Run.new(pinned: Pinned, aim: Aim, bookings: [Booking]) -> Run {
@@ -104,16 +104,8 @@ fn Run.new(pinned: Pinned, aim: Aim, bookings: [Booking]) -> Run {
   }
 
   score = pin_score.score(pinned, bookings)
-  Run {
-    pinned,
-    aim,
-    draft,
-    chains,
-    minutes_by_learner,
-    score,
-    best_chains: chains,
-    best_score: score,
-  }
+  best_chains = BestChains(draft)
+  Run { pinned, aim, draft, chains, minutes_by_learner, score, best_chains, best_score: score }
 }
 
 // Returns how many tries it used, which is fewer if the aim is met.
@@ -210,11 +202,10 @@ fn Run.attempt(edit self, orders: [Order], is_welcome: Bool, edit rng: random.Rn
     return
   }
 
-  for order in orders { @differing.add(order.day) }
+  @best_chains.notice(orders)
   if @score <= @best_score { return }
   @best_score = @score
-  for day in @differing { @best_chains[day] = @chains[day] }
-  @differing.clear()
+  @best_chains.save(day => @chains[day])
 }
 
 // Call this after a day's lessons change.

@@ -1,6 +1,7 @@
 // Looks for the schedule with the most lesson time, by simulated annealing.
 import random
 import ./annealing
+import ./best_chains { BestChains }
 import ./draft { DayId, Draft, Order }
 import ./moves { Moves }
 import ./week { Booking, LearnerId, RequestId, Week }
@@ -22,7 +23,7 @@ pub fn best_bookings(week: Week, tries: Int) -> List<Booking> {
     if best.minutes == ceiling { break }
   }
 
-  best.chains.items.flat_map(chain => chain)
+  best.chains.bookings()
 }
 
 // Makes one run, which ends early if it books `ceiling` minutes.
@@ -63,16 +64,15 @@ fn most_possible(week: Week, bookable: [RequestId]) -> Int {
 
 // The best schedule so far. A draft stands for the schedule that has each day's longest chain.
 type Best {
-  chains: SideTable<DayId, List<Booking>>,
+  chains: BestChains,
   minutes: Int = 0,
   draft_minutes: Int = 0,
   draft_minutes_by_day: SideTable<DayId, Int>,
-  differing: Set<DayId> = Set(),  // The days that have changed since `chains` was saved.
 }
 
 fn Best.new(empty: Draft) -> Best {
   Best {
-    chains: SideTable<DayId, List<Booking>>.filled(empty.days, []),
+    chains: BestChains(empty),
     draft_minutes_by_day: SideTable<DayId, Int>.filled(empty.days, 0),
   }
 }
@@ -83,11 +83,10 @@ fn Best.notice(edit self, draft: Draft, orders: [Order]) {
     minutes = draft.days[order.day].longest_chain().sum(lesson => lesson.span.minutes())
     @draft_minutes += minutes - @draft_minutes_by_day[order.day]
     @draft_minutes_by_day[order.day] = minutes
-    @differing.add(order.day)
   }
 
+  @chains.notice(orders)
   if @draft_minutes <= @minutes { return }
   @minutes = @draft_minutes
-  for day in @differing { @chains[day] = draft.days[day].longest_chain() }
-  @differing.clear()
+  @chains.save(day => copy draft.days[day].longest_chain())
 }
