@@ -11,6 +11,21 @@ const last_temperature = 0.08
 const first_penalty = 0.5
 const last_penalty = 1.5
 
+// A search's tries are in proportion to this. A larger week needs more of them, and a small one
+// gets extra, as if it had 50 more requests, since those take no time that anyone notices.
+pub fn workload(request_count: Size) -> Int { request_count + 50 }
+
+// A run is taken to have settled after this many tries for each pair of requests.
+const settling_tries = 100
+
+// How many runs to share the tries among. A small week settles quickly, and then gains more from
+// fresh starts than from one long run.
+pub fn run_count(tries: Int, request_count: Int) -> Int {
+  require request_count > 0
+
+  max(1, tries / request_count / request_count / settling_tries)
+}
+
 // Returns the temperature and the penalty, as `progress` goes from 0 to 1.
 pub fn cooling(unit: F64, progress: F64) -> (F64, F64) {
   temperature = unit * between(first_temperature, last_temperature, progress)

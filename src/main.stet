@@ -4,6 +4,7 @@
 import cli
 import io
 import system
+import ./annealing
 import ./plan_file
 import ./planner
 import ./report
@@ -24,9 +25,9 @@ data Options {
 
 Options is cli.Cli { file as "FILE", keep as "--keep PLAN", from as "--from TIME" }
 
-// A larger week needs more tries. A small one gets extra, since they take no time that anyone
-// notices.
-fn tries_for(effort: Effort, request_count: Size) -> Int { effort * 1000 * (request_count + 50) }
+fn tries_for(effort: Effort, request_count: Size) -> Int {
+  effort * 1000 * annealing.workload(request_count)
+}
 
 // Prints the message on standard error, with any control characters escaped, and returns the code.
 fn report_error(exit_code: u8, message: Str) -> u8 {

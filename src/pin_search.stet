@@ -33,8 +33,11 @@ pub fn improved(pinned: Pinned, first: [Booking], fresh_tries: Int) -> List<Book
   if open == 0 { return first }
 
   // A fresh search's tries are for all the requests, and here many of those can't move.
-  tries = fresh_tries * min(open + 50, pinned.first_pin + 50) / (pinned.first_pin + 50)
-  runs = max(1, tries / open / open / 300)
+  whole = annealing.workload(pinned.first_pin)
+  tries = fresh_tries * min(annealing.workload(open), whole) / whole
+
+  // Each run has to settle once for each aim.
+  runs = annealing.run_count(tries / Aim.all.size, open)
   ceiling = best_possible(pinned, moves.bookable)
   var rng = random.new(1), best = copy first
   for _ in 0..runs {

@@ -13,8 +13,7 @@ pub fn best_bookings(week: Week, tries: Int) -> List<Booking> {
   moves = Moves(week, empty)
   if moves.bookable.is_empty() { return [] }
 
-  // A small week settles quickly, and then gains more from fresh starts than from one long run.
-  runs = max(1, tries / moves.bookable.size / moves.bookable.size / 100)
+  runs = annealing.run_count(tries, moves.bookable.size)
   ceiling = most_possible(week, moves.bookable)
   var rng = random.new(1), best = Best(empty)
   for _ in 0..runs {
