@@ -40,6 +40,16 @@ pub fn Lesson.as_booking(self, request: RequestId) -> Booking? {
   }
 }
 
+// Returns none if the week no longer has one of its people or places.
+pub fn Lesson.spelling_in(self, week: Week) -> Spelling? {
+  Spelling {
+    learner: week.learners[try @learner].name,
+    instructor: week.instructors[try @instructor].name,
+    pickup: week.places[try @pickup],
+    dropoff: week.places[try @dropoff],
+  }
+}
+
 pub fn Lesson.is_allowed_by(self, request: Request) -> Bool {
   @learner == request.learner
     and @span.minutes() == request.length

@@ -1,12 +1,13 @@
 // The printed plan: each instructor's days, the lessons that don't fit, any changes, and the
 // totals.
 import unicode
-import ./changes { Changes }
-import ./names { name_key, shown }
+import ./changes
+import ./names { shown }
+import ./notices { Notice }
 import ./planner { LeftOut, Plan }
-import ./promises { Promise, Spelling }
+import ./promises { Promise }
 import ./times { Span, minutes_text }
-import ./week { Booking, Instructor, InstructorId, Transmission, Week }
+import ./week { Booking, Instructor, InstructorId, Week }
 
 // `promised` is none for a fresh plan.
 pub fn text(week: Week, plan: Plan, promised: List<Promise>? = none) -> Text {
@@ -29,7 +30,8 @@ pub fn text(week: Week, plan: Plan, promised: List<Promise>? = none) -> Text {
   if promised is some(all) {
     changed = changes.between(all, plan.bookings.map(each => promises.lesson_of(week, each)))
     if not changed.was.is_empty() or not changed.now.is_empty() {
-      sections.push(changes_text(week, plan, all, changed))
+      told = notices.listed(week, all, plan.bookings, changed)
+      sections.push("Changes\n" + told.map(each => "  {notice_line(each)}\n").join(""))
     }
 
     totals.add("Kept {all.size - changed.was.size} of {all.size.with_noun("promised lesson")}.\n")
@@ -90,47 +92,14 @@ fn reason_text(week: Week, plan: Plan, left_out: LeftOut) -> Text {
   }
 }
 
-fn changes_text(week: Week, plan: Plan, promised: [Promise], changed: Changes) -> Text {
-  plan_order = Set.of(promised.map(promise => name_key(promise.spelling.learner))).keys()
-  used = changed.requests_of_kept(week, plan.bookings)
-
-  // Each line goes with its place in the order: by learner, `was` before `now`, and then by time.
-  var lines = List<((Int, Int, Int), Text)>()
-  for promise in changed.was {
-    lesson = promise.lesson
-    rank = if lesson.learner is some(learner) {
-      Int(learner)
-    } else {
-      key = name_key(promise.spelling.learner)
-      week.learners.size + (plan_order.find(key) else panic("the promise is in the plan"))
-    }
-
-    reason = changes.why_lost(week, used, lesson).words
-    line = "{change_line(promise.spelling, "was", lesson.span, lesson.car)} ({reason})"
-    lines.push(((rank, 0, lesson.span.start), line))
-  }
-
-  for booking in plan.bookings {
-    if used.has(booking.request) { continue }
-    spelling = Spelling {
-      learner: week.learners[booking.learner].name,
-      instructor: week.instructors[booking.instructor].name,
-      pickup: week.places[booking.pickup],
-      dropoff: week.places[booking.dropoff],
-    }
-
-    line = change_line(spelling, "now", booking.span, week.requests[booking.request].car)
-    lines.push(((Int(booking.learner), 1, booking.span.start), line))
-  }
-
-  "Changes\n" + lines.sorted_by(each => each.0).map(each => "  {each.1}\n").join("")
-}
-
-fn change_line(names: Spelling, verb: Str, span: Span, car: Transmission) -> Text {
-  when = "{span.day_name().first_bytes(3)} {span.hours_text()}"
-  instructor = shown(names.instructor)
-  trip = "{shown(names.pickup)} -> {shown(names.dropoff)}"
-  "{shown(names.learner)}: {verb} {when} with {instructor}, {car.name}, {trip}"
+fn notice_line(notice: Notice) -> Text {
+  (lesson, spelling) = (notice.lesson, notice.spelling)
+  learner = shown(spelling.learner)
+  when = "{lesson.span.day_name().first_bytes(3)} {lesson.span.hours_text()}"
+  trip = "{shown(spelling.pickup)} -> {shown(spelling.dropoff)}"
+  details = "{when} with {shown(spelling.instructor)}, {lesson.car.name}, {trip}"
+  loss = notice.loss else return "{learner}: now {details}"
+  "{learner}: was {details} ({loss.words})"
 }
 
 fn totals_text(week: Week, plan: Plan) -> Text {
