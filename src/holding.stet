@@ -5,7 +5,7 @@ import ./pin_chains
 import ./pin_faults { overworking }
 import ./pinned { Pinned }
 import ./times { Span }
-import ./week { Booking, LearnerId, RequestId }
+import ./week { Booking, LearnerId, RequestId, total_minutes }
 
 // Returns a schedule that keeps every rule, with the firm pins, whichever others fit in turn, and
 // any lessons that bridge the broken links between them.
@@ -72,7 +72,7 @@ fn Held.has_room_for(self, booking: Booking) -> Bool {
   week = @pinned.week
   taken = @diaries.by_learner[booking.learner]
   taught = @diaries.by_instructor[booking.instructor]
-  minutes = taken.sum(each => each.span.minutes()) + booking.span.minutes()
+  minutes = total_minutes(taken) + booking.span.minutes()
   diary = (taught + [booking]).sorted_by(each => each.span.start)
   minutes <= week.learners[booking.learner].cap
     and taken.all(other => week.can_take_both(booking, other))
@@ -81,7 +81,7 @@ fn Held.has_room_for(self, booking: Booking) -> Bool {
 }
 
 fn Held.is_displaced(self, learner: LearnerId) -> Bool {
-  @diaries.by_learner[learner].sum(each => each.span.minutes()) < @pinned.promised_minutes[learner]
+  total_minutes(@diaries.by_learner[learner]) < @pinned.promised_minutes[learner]
 }
 
 fn Held.waiting(self) -> List<RequestId> {

@@ -1,7 +1,7 @@
 // Finds the pins that break a rule among themselves, and so the days that have to be kept whole.
 import ./matching
 import ./pinned { Choices }
-import ./week { Booking, Instructor, RequestId, Week }
+import ./week { Booking, Instructor, RequestId, Week, total_minutes }
 
 // The pins of each instructor's day on which none breaks a rule.
 pub fn on_sound_days(week: Week, pins: [Booking], choices: Choices) -> Set<RequestId> {
@@ -24,7 +24,7 @@ pub fn on_sound_days(week: Week, pins: [Booking], choices: Choices) -> Set<Reque
 
 // Those of one learner's pins that exceed their cap, clash, or compete for too few requests.
 fn learner_faults(week: Week, pins: [Booking], choices: Choices) -> List<RequestId> {
-  if pins.sum(pin => pin.span.minutes()) > week.learners[pins[0].learner].cap {
+  if total_minutes(pins) > week.learners[pins[0].learner].cap {
     return pins.map(pin => pin.request)
   }
 

@@ -1,6 +1,6 @@
 // How well a schedule meets a replan's aims, and what each lesson adds to it.
 import ./pinned { Pinned }
-import ./week { Booking, LearnerId, RequestId }
+import ./week { Booking, LearnerId, RequestId, total_minutes }
 
 // What matters most comes first. `kept` counts the pins, and `honored` is the part of each
 // learner's promised time that they get.
@@ -18,9 +18,9 @@ pub fn score(pinned: Pinned, bookings: [Booking]) -> Score {
     firm: bookings.count(each => pinned.is_firm(each.request)),
     kept: bookings.count(each => pinned.is_pin(each.request)),
     honored: by_learner
-      .map((learner, taken) => honored(pinned, learner, taken.sum(each => each.span.minutes())))
+      .map((learner, taken) => honored(pinned, learner, total_minutes(taken)))
       .sum(),
-    minutes: bookings.sum(each => each.span.minutes()),
+    minutes: total_minutes(bookings),
   }
 }
 

@@ -7,14 +7,12 @@ import ./promises { Lesson, Promise }
 import ./reasons { Reason }
 import ./rules
 import ./search
-import ./week { Booking, RequestId, Week }
+import ./week { Booking, RequestId, Week, total_minutes }
 
 pub data LeftOut { request: RequestId, reason: Reason }
 
 // `bookings` is in order of instructor and then of time, and `left_out` in the file's order.
 pub data Plan { bookings: List<Booking>, left_out: List<LeftOut> }
-
-pub fn Plan.minutes(self) -> Int { @bookings.sum(booking => booking.span.minutes()) }
 
 // Each request is either booked or reported, exactly once, and nothing else is.
 pub spec fn accounts_for_each_request(week: Week, planned: Plan) -> Bool {
@@ -67,7 +65,7 @@ pub fn plan(week: Week, tries: Int) -> Plan {
   var planned = fill(week, [])
   if tries > 0 {
     searched = fill(week, search.best_bookings(week.without_passed_times(), tries))
-    if searched.minutes() >= planned.minutes() { planned = searched }
+    if total_minutes(searched.bookings) >= total_minutes(planned.bookings) { planned = searched }
   }
 
   checked(week, [], planned)

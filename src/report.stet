@@ -7,7 +7,7 @@ import ./notices { Notice }
 import ./planner { LeftOut, Plan }
 import ./promises { Promise }
 import ./times { Span, minutes_text }
-import ./week { Booking, Instructor, InstructorId, Week }
+import ./week { Booking, Instructor, InstructorId, Week, total_minutes }
 
 // `promised` is none for a fresh plan.
 pub fn text(week: Week, plan: Plan, promised: List<Promise>? = none) -> Text {
@@ -104,9 +104,7 @@ fn notice_line(notice: Notice) -> Text {
 
 fn totals_text(week: Week, plan: Plan) -> Text {
   lessons = "{plan.bookings.size} of {week.requests.size.with_noun("lesson", "lessons")}"
-  booked = minutes_text(plan.minutes())
+  booked = minutes_text(total_minutes(plan.bookings))
   requested = minutes_text(week.requests.sum(request => Int(request.length)))
   "Booked {lessons}, {booked} of {requested}.\n"
 }
-
-fn total_minutes(bookings: [Booking]) -> Int { bookings.sum(booking => booking.span.minutes()) }

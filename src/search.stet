@@ -4,7 +4,7 @@ import ./annealing
 import ./best_chains { BestChains }
 import ./draft { DayId, Draft, Order }
 import ./moves { Moves }
-import ./week { Booking, LearnerId, RequestId, Week }
+import ./week { Booking, LearnerId, RequestId, Week, total_minutes }
 
 // Tries at most `tries` moves, and returns the best schedule that it saw. The same week and the
 // same number of tries always give the same schedule.
@@ -79,7 +79,7 @@ fn Best.new(empty: Draft) -> Best {
 // Call this after each change to the draft, with the orders that changed it.
 fn Best.notice(edit self, draft: Draft, orders: [Order]) {
   for order in orders {
-    minutes = draft.days[order.day].longest_chain().sum(lesson => lesson.span.minutes())
+    minutes = total_minutes(draft.days[order.day].longest_chain())
     @draft_minutes += minutes - @draft_minutes_by_day[order.day]
     @draft_minutes_by_day[order.day] = minutes
   }

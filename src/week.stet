@@ -45,6 +45,8 @@ pub data Booking {
   dropoff: PlaceId,
 }
 
+pub fn total_minutes(bookings: [Booking]) -> Int { bookings.sum(booking => booking.span.minutes()) }
+
 pub fn Week.has_begun(self, lesson: Span) -> Bool { lesson.start < @from }
 
 // The week for a search, in which each request has only what's left of its times.
