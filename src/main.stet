@@ -5,10 +5,12 @@ import cli
 import io
 import system
 import ./annealing
+import ./input { Mistake }
 import ./plan_file
 import ./planner
 import ./report
 import ./times
+import ./week { Week }
 import ./week_file
 
 type Effort = Int where 0 <= it <= 1_000_000
@@ -52,6 +54,37 @@ fn report_usage(error: cli.Error) -> u8 {
 
 fn read_all(file: cli.FileOrDash) -> List<u8> { io.reader_or_stdin(file.path()).read_all() }
 
+// PLAN's name is kept for reporting its mistakes.
+data OldPlan { name: Text, contents: List<u8> }
+
+fn OldPlan.read_from(file: cli.FileOrDash) -> OldPlan {
+  OldPlan { name: file.text(), contents: read_all(file) }
+}
+
+fn report_plan_mistake(old_plan: OldPlan, mistake: Mistake) -> u8 {
+  report_error(1, "{old_plan.name}: line {mistake.line}: {mistake.message}")
+}
+
+fn print_plan(text: Str) -> u8 {
+  io.with_stdout(add => add(text)) catch e {
+    return report_error(3, "the output is incomplete: {e.text()}")
+  }
+
+  0
+}
+
+fn print_replan(week: Week, old_plan: OldPlan, tries: Int) -> u8 {
+  promised = plan_file.parse(week, old_plan.contents) catch mistake {
+    return report_plan_mistake(old_plan, mistake)
+  }
+
+  planned = planner.replan(week, promised, tries) catch mistake {
+    return report_plan_mistake(old_plan, mistake)
+  }
+
+  print_plan(report.text(week, planned, promised))
+}
+
 fn main() -> u8 {
   options = cli.read<Options>("lessons") catch e { return report_usage(e) }
   if options.keep is some(plan) and plan.path() is none and options.file.path() is none {
@@ -60,24 +93,13 @@ fn main() -> u8 {
 
   from = times.parse_time(options.from) else return report_bad_time(options.from)
   contents = read_all(options.file) catch e { return report_error(2, "{e}") }
-  old_plan = options.keep.map(plan => read_all(plan)) catch e { return report_error(2, "{e}") }
+  old_plan = options.keep.map(OldPlan.read_from) catch e { return report_error(2, "{e}") }
   var week = week_file.parse(contents) catch mistake {
     return report_error(1, "line {mistake.line}: {mistake.message}")
   }
 
   week.from = from
   tries = tries_for(options.effort, week.requests.size)
-  printed = {
-    promised = old_plan.map(text => plan_file.parse(week, text))
-    report.text(week, planner.replan(week, promised else [], tries), promised)
-  } catch mistake {
-    name = options.keep?.text() else panic("there's a PLAN")
-    return report_error(1, "{name}: line {mistake.line}: {mistake.message}")
-  }
-
-  io.with_stdout(add => add(printed)) catch e {
-    return report_error(3, "the output is incomplete: {e.text()}")
-  }
-
-  0
+  if old_plan is some(kept) { return print_replan(week, kept, tries) }
+  print_plan(report.text(week, planner.plan(week, tries)))
 }
