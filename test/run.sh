@@ -42,7 +42,7 @@ expect_exit 0 "$PROGRAM" short --effort 1
 expect_text out 'Booked 660 of 1,000 lessons'
 awk -f "$audit" short out
 
-# README.md's example.
+# The larger example.
 example=$(dirname "$0")/../examples/week.txt
 expect_exit 0 "$PROGRAM" "$example"
 awk -f "$audit" "$example" out
@@ -64,7 +64,7 @@ sed 26,32d marked > edited
 expect_exit 0 "$PROGRAM" edited --keep plan
 expect_text out 'Kept 7 of 7 promised lessons.'
 
-# The midweek replan in README.md.
+# A midweek replan, in which Raj swaps Monday afternoon for Monday morning and Tuesday afternoon.
 sed 's/Mon 13:00-17:00/Mon 09:00-12:00, Tue 13:00-17:00/' "$example" > edited
 expect_exit 0 "$PROGRAM" edited --keep plan
 expect_text out '  Dina: now Mon 09:00-11:00 with Raj Patel'
