@@ -74,7 +74,7 @@ lesson, which is on line 28 of the file, isn't booked because Ann has no automat
 larger week to try in examples/week.txt.
 
 The same file always gives the same plan. A week of 400 requests takes about 4 seconds, and one of
-4,000 takes from one to three minutes. With `--effort 50`, the search is five times as long as at
+4,000 can take up to three minutes. With `--effort 50`, the search is five times as long as at
 the default of 10. With `--effort 0`, there's no search, and lessons are booked first come, first
 served. No other effort books less time than that.
 
